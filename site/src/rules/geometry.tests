@@ -1,0 +1,17 @@
+const elbow: List<Point> = [point(0, 0), point(30, 0), point(30, 40)]
+
+test "a line is measured round its corners" {
+  line = Line { points: elbow }
+  expect line.length() == 70.0
+  expect line.corners() == [0.0, 30.0, 70.0]
+  expect line.at(50) == point(30, 20)
+  expect line.at(-5) == point(0, 0) and line.at(99) == point(30, 40)
+}
+
+test "rounding swaps a corner for a quarter circle" {
+  line = Line.rounded(elbow, 10)
+  expect line.length().is_near(50.0 + 5.0 * pi, 0.1)
+  expect line.corners().size == 2
+}
+
+expect Area.around(elbow) == Area.centred(point(15, 20), 30, 40)
