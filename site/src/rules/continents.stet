@@ -12,22 +12,26 @@ pub table Continent | title: Str {
 
 pub table Shore | title: Str       | longitude: F64 | latitude: F64 {
   acapulco      | "Acapulco"       | -99.9          | 16.8
+  apia          | "Apia"           | -171.8         | -13.8
   brisbane      | "Brisbane"       | 153.3          | -27.5
   cape_dart     | "Cape Dart"      | -126.1         | -73.1
-  cape_town     | "Cape Town"      | 18.4           | -34.2
   cayenne       | "Cayenne"        | -52.3          | 4.9
   chennai       | "Chennai"        | 80.3           | 13.1
   choshi        | "Choshi"         | 140.8          | 35.7
   dakar         | "Dakar"          | -17.5          | 14.7
   dar_es_salaam | "Dar es Salaam"  | 39.3           | -6.8
+  durban        | "Durban"         | 31.0           | -29.9
   fortaleza     | "Fortaleza"      | -38.5          | -3.7
+  gqeberha      | "Gqeberha"       | 25.6           | -34.0
   halley        | "Halley"         | -26.5          | -75.5
+  iwaki         | "Iwaki"          | 141.0          | 37.0
   karachi       | "Karachi"        | 67.0           | 24.8
   kitty_hawk    | "Kitty Hawk"     | -75.7          | 36.1
   lisbon        | "Lisbon"         | -9.4           | 38.7
   los_angeles   | "Los Angeles"    | -118.3         | 33.8
   luanda        | "Luanda"         | 13.2           | -8.8
   maitri        | "Maitri"         | 12.0           | -70.0
+  maloy         | "Måløy"          | 5.0            | 62.0
   mawson        | "Mawson"         | 62.9           | -67.6
   mumbai        | "Mumbai"         | 72.8           | 19.0
   new_york      | "New York"       | -74.0          | 40.6
@@ -39,7 +43,6 @@ pub table Shore | title: Str       | longitude: F64 | latitude: F64 {
   san_francisco | "San Francisco"  | -122.5         | 37.8
   sydney        | "Sydney"         | 151.3          | -33.9
   tarfaya       | "Tarfaya"        | -12.9          | 27.9
-  tauranga      | "Tauranga"       | 176.2          | -37.6
   tromso        | "Tromsø"         | 18.9           | 69.7
   valparaiso    | "Valparaíso"     | -71.6          | -33.0
 }
@@ -57,7 +60,7 @@ pub table sea_lane(one: Continent, other: Continent) -> (Shore, Shore, Ocean)? {
   :north_america | :south_america => (:new_york, :cayenne, :atlantic)
   :north_america | :europe        => (:kitty_hawk, :lisbon, :atlantic)
   :north_america | :africa        => (:kitty_hawk, :dakar, :atlantic)
-  :north_america | :asia          => (:san_francisco, :choshi, :pacific)
+  :north_america | :asia          => (:san_francisco, :iwaki, :pacific)
   :north_america | :oceania       => (:los_angeles, :brisbane, :pacific)
   :north_america | :antarctica    => (:acapulco, :cape_dart, :pacific)
   :south_america | :europe        => (:fortaleza, :lisbon, :atlantic)
@@ -67,11 +70,11 @@ pub table sea_lane(one: Continent, other: Continent) -> (Shore, Shore, Ocean)? {
   :south_america | :antarctica    => (:rio, :maitri, :atlantic)
   :europe        | :africa        => (:reykjavik, :tarfaya, :atlantic)
   :europe        | :asia          => (:tromso, :pevek, :arctic)
-  :europe        | :oceania       => (:tromso, :tauranga, :pacific)
+  :europe        | :oceania       => (:maloy, :apia, :pacific)
   :europe        | :antarctica    => (:reykjavik, :halley, :atlantic)
   :africa        | :asia          => (:dar_es_salaam, :mumbai, :indian)
-  :africa        | :oceania       => (:dar_es_salaam, :perth, :indian)
-  :africa        | :antarctica    => (:cape_town, :mawson, :southern)
+  :africa        | :oceania       => (:durban, :perth, :indian)
+  :africa        | :antarctica    => (:gqeberha, :mawson, :southern)
   :asia          | :oceania       => (:chennai, :perth, :indian)
   :asia          | :antarctica    => (:karachi, :mawson, :indian)
   :oceania       | :antarctica    => (:perth, :mawson, :southern)

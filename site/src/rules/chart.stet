@@ -1,0 +1,81 @@
+// The map of a crossing. The globe is turned until the crossing runs from left to right, as the
+// message has to, and is flattened so that distances along it are true.
+import vectors { Vec3 }
+import ./coastlines { landmasses }
+import ./continents { Continent }
+import ./crossing { Crossing, earth_radius_km, globe_point, km_per_letter, on_globe }
+import ./geometry { Point, point }
+
+// How much of the chart one letter takes, on every crossing.
+pub const span = 100.0
+
+const units_per_radian = earth_radius_km * span / F64(km_per_letter)
+
+// The landing is this far inland, so the last letter touches land and the one before it doesn't.
+const inland = 30.0
+
+// Land that's all further than this from the middle, in radians, is out of sight. Drawing it could
+// flood the chart, since the very back of the globe is stretched right round the edge.
+const horizon = 1.6
+
+// A route starts at (0, 0), and one that's long enough ends here.
+pub fn landing(crossing: Crossing) -> Point { point(F64(crossing.letters_needed()) * span, 0) }
+
+pub data Land { continent: Continent, coast: List<Point> }
+
+pub data Chart {
+  lands: List<Land>,
+  north: F64,  // Which way north is in mid-ocean, in degrees clockwise from the top.
+}
+
+pub fn Chart.new(crossing: Crossing) -> Chart {
+  projection = Projection(crossing)
+  var lands = List<Land>()
+  for landmass in landmasses {
+    coast = landmass.coast.map(((longitude, latitude)) => globe_point(longitude, latitude))
+    if coast.any(place => projection.radians_to(place) < horizon) {
+      lands.push(Land {
+        continent: landmass.continent,
+        coast: coast.map(place => projection.flatten(place)),
+      })
+    }
+  }
+
+  Chart { lands, north: projection.right.z.atan2(projection.up.z).to_degrees() }
+}
+
+// Returns none for a spot that's at sea.
+pub fn Chart.continent_at(self, spot: Point) -> Continent? {
+  @lands.first_where(land => land.has(spot))?.continent
+}
+
+// A spot is ashore if the way to its right crosses the coast an odd number of times.
+fn Land.has(self, spot: Point) -> Bool {
+  var is_inside = false
+  for i, a in @coast {
+    b = @coast[(i + 1) % @coast.size]
+    if (a.y > spot.y) != (b.y > spot.y) and spot.x < a.mix(b, (spot.y - a.y) / (b.y - a.y)).x {
+      is_inside = not is_inside
+    }
+  }
+
+  is_inside
+}
+
+// This is the azimuthal equidistant projection, centred on the middle of the crossing.
+type Projection { middle: Vec3<F64>, right: Vec3<F64>, up: Vec3<F64>, centre: Point }
+
+fn Projection.new(crossing: Crossing) -> Projection {
+  (from, to) = (on_globe(crossing.departure), on_globe(crossing.arrival))
+  (middle, right) = ((from + to).normalize_or_zero(), (to - from).normalize_or_zero())
+  half_width = middle.dot(to).acos() * units_per_radian
+  centre = landing(crossing) - point(inland + half_width, 0)
+  Projection { middle, right, up: middle.cross(right), centre }
+}
+
+fn Projection.radians_to(self, place: Vec3<F64>) -> F64 { @middle.dot(place).clamp(-1, 1).acos() }
+
+fn Projection.flatten(self, place: Vec3<F64>) -> Point {
+  bearing = point(place.dot(@right), -place.dot(@up)).normalize_or_zero()
+  @centre + bearing * @radians_to(place) * units_per_radian
+}
