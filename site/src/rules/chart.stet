@@ -24,6 +24,7 @@ pub fn landing(crossing: Crossing) -> Point { point(F64(crossing.letters_needed(
 pub data Land { continent: Continent, coast: List<Point> }
 
 pub data Chart {
+  crossing: Crossing,
   lands: List<Land>,
   north: F64,  // Which way north is in mid-ocean, in degrees clockwise from the top.
 }
@@ -41,12 +42,25 @@ pub fn Chart.new(crossing: Crossing) -> Chart {
     }
   }
 
-  Chart { lands, north: projection.right.z.atan2(projection.up.z).to_degrees() }
+  Chart { crossing, lands, north: projection.right.z.atan2(projection.up.z).to_degrees() }
 }
 
 // Returns none for a spot that's at sea.
 pub fn Chart.continent_at(self, spot: Point) -> Continent? {
   @lands.first_where(land => land.has(spot))?.continent
+}
+
+// The side of the crossing that has more water, which is -1 for the top and 1 for the bottom.
+pub fn Chart.open_side(self) -> F64 {
+  width = landing(@crossing).x
+  var balance = 0
+  for tenths in 1..10 {
+    x = width * F64(tenths) / 10.0
+    if @continent_at(point(x, -width / 5.0)) is none { balance -= 1 }
+    if @continent_at(point(x, width / 5.0)) is none { balance += 1 }
+  }
+
+  if balance > 0 { 1.0 } else { -1.0 }
 }
 
 // A spot is ashore if the way to its right crosses the coast an odd number of times.

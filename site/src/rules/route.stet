@@ -1,0 +1,124 @@
+// Where each letter stands. Letters never shrink or stretch, so a message that's longer than its
+// ocean has to take a longer way: first an arch, and then rows that are joined by switchbacks.
+import ./chart { Chart, landing, span }
+import ./geometry { Point, direction, point }
+import ./message { Message }
+import ./rows { balanced_rows }
+
+const row_spacing = 210.0
+const row_bow_degrees = 13.0
+const steepest_climb = 0.2
+const switchback_room = 45.0
+
+// A letter leans by only this much of the route's slope, so even a steep arch is easy to read.
+const lean = 0.5
+
+pub data Place {
+  letter: Char,
+  foot: Point,
+  degrees: F64,
+  detour: List<Point> = [],  // The corners that the linking bar goes round on its way here.
+}
+
+pub data Route {
+  places: List<Place>,  // There's one for each letter, and none for a space.
+  end: Point,
+  reaches_land: Bool,
+}
+
+pub fn Route.new(chart: Chart, message: Message) -> Route {
+  claim result.reaches_land == (message.letters.size * 400 >= chart.crossing.km)
+
+  letters = message.letters
+  needed = chart.crossing.letters_needed()
+  if letters.size <= needed {
+    straight = Arc { start: point(0, 0), heading: 0, turn: 0 }
+    end = straight.at(F64(letters.size) * span)
+    return Route { places: straight.places(letters, 0), end, reaches_land: letters.size == needed }
+  }
+
+  fits_an_arch = letters.size <= needed + needed / 5
+  places = if fits_an_arch { arch(chart, letters) } else { stack(chart, letters) }
+  Route { places, end: landing(chart.crossing), reaches_land: true }
+}
+
+fn arch(chart: Chart, letters: [Char]) -> List<Place> {
+  length = F64(letters.size) * span
+  heading = half_angle(landing(chart.crossing).x / length) * chart.open_side()
+  Arc { start: point(0, 0), heading, turn: -2.0 * heading / length }.places(letters, 0)
+}
+
+// Each row reads from left to right, below the one before. The first starts at the left edge of the
+// ocean, and the last ends at the landing.
+fn stack(chart: Chart, letters: [Char]) -> List<Place> {
+  width = chart.crossing.letters_needed() - 1
+  rows = balanced_rows(letters, width)
+  lowest = lowest_row(chart, F64(width) * span, F64(rows.size - 1) * row_spacing)
+
+  var places = List<Place>(), last_end = 0.0
+  for i, row in rows {
+    arc = lowest.raised(F64(rows.size - 1 - i) * row_spacing)
+    start = F64(width - (row.end - row.start)) * span * F64(i) / F64(rows.size - 1)
+    var in_row = arc.places(letters[row.start..row.end], start)
+    in_row[0].detour = if i == 0 { lead_in(arc) } else { switchback(arc, last_end, start) }
+    places.append(in_row)
+    last_end = start + F64(row.end - row.start) * span
+  }
+
+  places
+}
+
+// The rows climb a little toward the landing, which brings the first one down toward the departure.
+fn lowest_row(chart: Chart, length: F64, stack_height: F64) -> Arc {
+  slope = -min(stack_height / length, steepest_climb).asin().to_degrees()
+  bow = row_bow_degrees * chart.open_side()
+  arc = Arc { start: point(0, 0), heading: slope + bow, turn: -2.0 * bow / length }
+  Arc { ..arc, start: landing(chart.crossing) - arc.at(length) }
+}
+
+fn lead_in(row: Arc) -> List<Point> { [point(20, row.start.y), row.start] }
+
+// The way from `end` on the row above to `start` on this one, through the gap between them.
+fn switchback(row: Arc, end: F64, start: F64) -> List<Point> {
+  (above, between) = (row.raised(row_spacing), row.raised(row_spacing * 0.73))
+  (right, left) = (end + switchback_room, start - switchback_room)
+  way_back = List.filled_by(9, eighths => between.at(right + (left - right) * F64(eighths) / 8.0))
+  [above.at(right)] + way_back + [row.at(left)]
+}
+
+// A line that sets off on a heading, and turns by `turn` degrees for each unit of its length.
+type Arc { start: Point, heading: F64, turn: F64 }
+
+fn Arc.at(self, along: F64) -> Point {
+  half = @turn * along / 2.0
+  @start + direction(@heading + half) * along * chord_ratio(half)
+}
+
+fn Arc.raised(self, height: F64) -> Arc { Arc { ..self, start: @start - point(0, height) } }
+
+fn Arc.places(self, letters: [Char], start: F64) -> List<Place> {
+  var places = List<Place>()
+  for i, letter in letters {
+    if letter == ' ' { continue }
+    along = start + (F64(i) + 0.5) * span
+    places.push(Place { letter, foot: @at(along), degrees: (@heading + @turn * along) * lean })
+  }
+
+  places
+}
+
+// How long an arc's chord is beside the arc itself, if it turns through twice this angle.
+fn chord_ratio(degrees: F64) -> F64 {
+  if degrees == 0.0 { 1.0 } else { direction(degrees).y / degrees.to_radians() }
+}
+
+// The inverse of chord_ratio, which has no formula and is found by halving.
+fn half_angle(ratio: F64) -> F64 {
+  var low = 0.0, high = 180.0
+  for _ in 0..40 {
+    middle = (low + high) / 2.0
+    if chord_ratio(middle) > ratio { low = middle } else { high = middle }
+  }
+
+  low
+}
