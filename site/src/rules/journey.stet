@@ -1,0 +1,164 @@
+// How far she has got, and which rungs have come up out of the sea. Times are in milliseconds.
+import ./course { Course }
+
+pub const swing_time = 250
+pub const rise_time = 600
+
+// How long she takes to lower her free hand at the end of the bars, or to raise it again.
+pub const settle_time = 400
+
+// Letters that are added together come up this far apart.
+const rise_stagger = 60
+
+pub data Position {
+  progress: Int,    // How long she has been swinging, at her usual pace.
+  rested: Int = 0,  // How long she has been at the end of the bars.
+}
+
+// The hold that she's hanging from. Her other hand is on its way from the one before to the next.
+pub fn Position.hold(self) -> Int { @progress / swing_time }
+
+pub fn duration(course: Course) -> Int { (course.holds.size - 1) * swing_time }
+
+pub type Journey {
+  pub readonly position: Position,
+  pub readonly clock: Int,
+  pub readonly risen_at: List<Int>,  // When each of the course's holds is in place.
+}
+  // She's never beyond either end of the bars.
+  claim 0 <= @position.progress <= (@risen_at.size - 1) * swing_time
+  // She never holds or reaches for a rung that's still on its way up.
+  claim every i in 0..@risen_at.size {
+    if (i - 1) * swing_time < @position.progress { @risen_at[i] <= @clock }
+  }
+
+// She's at the departure gate, and all of the letters are about to rise.
+pub fn Journey.new(course: Course) -> Journey {
+  claim result.risen_at.size == course.holds.size and result.position.progress == 0
+
+  position = Position { progress: 0, rested: settle_time }
+  Journey { position, clock: 0, risen_at: timetable(course, []) }
+}
+
+// The message has changed. The letters before the change stay up, and she stays where she is if
+// she's on one of those. Otherwise she's put back on the last of them.
+pub fn Journey.rebuilt(self, before: Course, after: Course) -> Journey {
+  require @risen_at.size == before.holds.size
+
+  claim result.risen_at.size == after.holds.size
+
+  kept = shared_letters(before, after)
+  risen_at = timetable(after, before.legs[..kept].map(leg => @risen_at[leg.last_hold] - @clock))
+  var journey = Journey { position: Position { progress: 0 }, clock: 0, risen_at }
+  journey.move_to(carried_over(@position.progress, before, after, kept))
+  if journey.position.progress % swing_time == 0 {
+    journey.position.rested = min(@position.rested, settle_time)
+  }
+
+  journey
+}
+
+fn shared_letters(before: Course, after: Course) -> Size {
+  most = min(before.legs.size, after.legs.size)
+  for i in 0..most {
+    if before.legs[i].place.letter != after.legs[i].place.letter { return i }
+  }
+
+  most
+}
+
+// A link can change its length when the route bends, so her place is counted from her letter's end.
+fn carried_over(progress: Int, before: Course, after: Course, kept: Size) -> Int {
+  var start = 0
+  for i in 0..kept {
+    end = after.legs[i].last_hold * swing_time
+    to_go = before.legs[i].last_hold * swing_time - progress
+    if to_go >= 0 { return max(end - to_go, start) }
+    start = end
+  }
+
+  start
+}
+
+// When each hold will be in place, given the times of the letters that have already begun to rise.
+fn timetable(course: Course, begun: [Int]) -> List<Int> {
+  claim result.size == course.holds.size and result[0] == 0
+
+  var times: List<Int> = [0], leg = 0
+  for hold in 1..course.holds.size {
+    if leg + 1 < course.legs.size and hold > course.legs[leg].last_hold { leg += 1 }
+    times.push(begun.get(leg) else (rise_time + (leg - begun.size) * rise_stagger))
+  }
+
+  times
+}
+
+// Puts her as near to this progress as the rungs that are up allow.
+pub fn Journey.move_to(edit self, progress: Int) {
+  claim @risen_at == old @risen_at and @clock == old @clock
+  claim @position.progress <= max(progress, 0)
+  claim if progress >= old @position.progress { @position.progress >= old @position.progress }
+  claim if @is_built() { @position.progress == min(max(progress, 0), @end()) }
+
+  in_place = @risen_at.find_where(time => time > @clock) else @risen_at.size
+  @position = Position { progress: min(max(progress, 0), (in_place - 1) * swing_time) }
+}
+
+// Lets time pass. At a pace of 0 the letters go on rising, but she keeps still.
+pub fn Journey.advance(edit self, elapsed: u16, pace: u8) {
+  claim @risen_at == old @risen_at and @clock == old @clock + elapsed
+  claim @position.progress >= old @position.progress
+
+  // Once the letters are up and her hand is ready, only the end of the bars stops her.
+  claim if @is_built() and old @position.rested == 0 {
+    @position.progress == min(old @position.progress + elapsed * pace, @end())
+  }
+
+  @clock += elapsed
+  step = Int(elapsed) * pace
+  if @is_at_end() {
+    @position.rested += min(step, elapsed)
+  } else if @position.rested > 0 {
+    @position.rested = max(@position.rested - step, 0)
+  } else {
+    @move_to(@position.progress + step)
+  }
+}
+
+// Skips to long after the end, for someone who'd rather not see things move.
+pub fn Journey.finish(edit self) {
+  @clock = max(@clock, @risen_at.max() else 0)
+  @move_to(@end())
+  @position.rested = 60_000
+}
+
+// How far out of the sea a hold is, from 0 to 1.
+pub fn Journey.height_of(self, hold: Int) -> F64 {
+  1.0 - F64((@risen_at[hold] - @clock).clamp(0, rise_time)) / F64(rise_time)
+}
+
+pub type Stage = waiting | swinging | dangling | arrived
+
+pub fn Journey.stage(self, course: Course) -> Stage {
+  require @risen_at.size == course.holds.size
+
+  claim (result == :arrived)
+    == (course.reaches_land() and @position.hold() == course.holds.size - 1)
+
+  if not @is_at_end() { return :swinging }
+  if course.reaches_land() {
+    :arrived
+  } else if course.legs.is_empty() {
+    :waiting
+  } else {
+    :dangling
+  }
+}
+
+fn Journey.end(self) -> Int { (@risen_at.size - 1) * swing_time }
+
+fn Journey.is_at_end(self) -> Bool { @position.progress == @end() }
+
+spec fn Journey.is_built(self) -> Bool {
+  every time in @risen_at { time <= @clock }
+}
