@@ -8,9 +8,13 @@ pub const longest = 80
 pub type Message { pub readonly letters: List<Char> }
   claim @letters.size <= longest
   // A space is always between two letters, so nobody can cross an ocean on the space bar.
-  claim every i in 0..@letters.size {
-    if @letters[i] == ' ' { 0 < i < @letters.size - 1 and @letters[i + 1] != ' ' }
+  claim is_well_spaced(@letters)
+
+spec fn is_well_spaced(letters: [Char]) -> Bool {
+  every i in 0..letters.size {
+    if letters[i] == ' ' { 0 < i < letters.size - 1 and letters[i + 1] != ' ' }
   }
+}
 
 pub data Reading {
   message: Message,
@@ -21,6 +25,8 @@ pub data Reading {
 pub fn read_typing(typed: Str) -> Reading {
   var letters = List<Char>(), left_out = List<Char>(), is_new_word = false
   for letter in plain_capitals(typed).chars {
+    invariant is_well_spaced(letters) and not (is_new_word and letters.is_empty())
+
     if letter == ' ' {
       is_new_word = not letters.is_empty()
     } else if not has_tubing(letter) {
