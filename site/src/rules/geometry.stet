@@ -18,6 +18,12 @@ pub fn direction(degrees: F64) -> Point {
 
 pub fn rotated(offset: Point, degrees: F64) -> Point { offset.rotate(direction(degrees)) }
 
+// Goes from 0 to 1 as `part` does, starting and stopping gently, and stays there beyond either end.
+pub fn ease(part: F64) -> F64 {
+  t = part.clamp(0, 1)
+  t * t * (3.0 - 2.0 * t)
+}
+
 // The points of a quarter ellipse that cuts off `corner`. It leaves out `from`, and ends at `to`.
 pub fn bend(from: Point, corner: Point, to: Point) -> List<Point> {
   List.filled_by(pieces_per_bend, i => {
