@@ -1,0 +1,50 @@
+// The sea and the land.
+import ../rules/chart { Chart, Land, landing }
+import ../rules/course { Course, arrival_gate }
+import ../rules/geometry { Area, Line, point }
+import ./sprite { Ink, Shape, Sprite, coordinates, flat, line, polygon, rectangle }
+
+pub const aspect = 5.0 / 3.0
+
+// The part of the chart that's shown: both shores and all of the bars, with room to hang below.
+pub fn framing(chart: Chart, course: Course) -> Area {
+  bounds = Area.around(course.holds + [arrival_gate(landing(chart.crossing))])
+  width = max(bounds.width * 1.12 + 260.0, (bounds.height * 1.15 + 300.0) * aspect)
+  Area.centred(bounds.at(0.5, 0.5) + point(30, 70), width, width / aspect)
+}
+
+// Lines and lettering are sized in thousandths of the frame, so they look the same at any scale.
+pub fn unit(frame: Area) -> F64 { frame.width / 1000.0 }
+
+pub fn sprites(chart: Chart, frame: Area) -> List<Sprite> {
+  lands = chart.lands.map(land => flat(coast(land), colour(chart, land)))
+  shallows = lands.map(land => line(land.path, :shallows, 16.0 * unit(frame)))
+  [
+    Sprite { name: "sea", shapes: [flat(rectangle(frame), :sea)] },
+    Sprite { name: "waves", shapes: [waves()], at: frame.at(0, 0), scale: unit(frame) },
+    Sprite { name: "land", shapes: shallows + lands },
+  ]
+}
+
+// A safety card has no sharp corners.
+fn coast(land: Land) -> Text {
+  seam = land.coast[0].mix(land.coast[land.coast.size - 1], 0.5)
+  polygon(Line.rounded([seam] + land.coast + [seam], 20).points)
+}
+
+fn colour(chart: Chart, land: Land) -> Ink {
+  if land.continent == chart.crossing.from { return :straw }
+  if land.continent == chart.crossing.to { :meadow } else { :sand }
+}
+
+fn waves() -> Shape {
+  var path = ""
+  for row in 0..9 {
+    for column in 0..8 {
+      start = point(F64(column * 130 + row % 2 * 65 + 10), F64(row * 68 + 26))
+      path.add("M{coordinates(start)}q5 6 10 0q5 6 10 0")
+    }
+  }
+
+  line(path, :shallows, 2)
+}

@@ -1,0 +1,45 @@
+// The letters and the links between them.
+import ../rules/course { Bar, Leg, rungs }
+import ../rules/geometry { point }
+import ./sprite { Sprite, ellipse, line, polyline }
+
+// How far the sea is below the foot of a letter. She clears it by the length of a sensible shoe.
+pub const clearance = 185.0
+
+const tube_width = 13.0
+
+pub fn letter(leg: Leg) -> Sprite {
+  path = leg.strokes.map(stroke => polyline(stroke.line.points)).join("")
+  Sprite {
+    name: "letter",
+    shapes: [line(path, :navy, tube_width + 7.0), line(path, :white, tube_width)],
+  }
+}
+
+pub fn letter_rungs(leg: Leg) -> Sprite {
+  path = leg.strokes.map(stroke => rungs_path(stroke, 10)).join("")
+  Sprite { name: "rungs", shapes: [line(path, :navy, 2.6)] }
+}
+
+// A link is thin and is never coloured, so that the eye passes over it.
+pub fn link(bar: Bar) -> Sprite {
+  shapes = [line(polyline(bar.line.points), :slate, 5), line(rungs_path(bar, 4.5), :slate, 2.6)]
+  Sprite { name: "link", shapes }
+}
+
+// The post that holds a letter up, from the rung where she gets on.
+pub fn post(leg: Leg) -> Sprite {
+  top = leg.link.line.at(leg.link.line.length())
+  foot = point(top.x, leg.place.foot.y + clearance)
+  shapes = [line(ellipse(foot.x, foot.y, 17, 5), :white, 3), line(polyline([top, foot]), :deep, 6)]
+  Sprite { name: "post", shapes, opacity: 0.55 }
+}
+
+fn rungs_path(bar: Bar, half_length: F64) -> Text {
+  var path = ""
+  for rung in rungs(bar.line) {
+    path.add(polyline([rung.at - rung.across * half_length, rung.at + rung.across * half_length]))
+  }
+
+  path
+}

@@ -1,0 +1,34 @@
+// Draws sprites on the page.
+import ./art/sprite { Sprite, coordinates, number }
+
+pub view Sprites(sprites: [Sprite]) {
+  for i, each in sprites key i { <Drawn sprite={each}/> }
+}
+
+pub view Drawn(sprite: Sprite) {
+  <g data-name={sprite.name} transform={placement(sprite)} opacity={sprite.opacity}>
+    for i, shape in sprite.shapes key i {
+      <path
+        d={shape.path}
+        fill={shape.fill.css}
+        stroke={shape.stroke.css}
+        stroke-width={shape.width}
+      />
+    }
+    for i, label in sprite.labels key i {
+      <text
+        x={label.at.x}
+        y={label.at.y}
+        font-size={label.size}
+        fill={label.ink.css}
+        text-anchor={label.anchor.css}
+      >
+        {label.text}
+      </text>
+    }
+  </g>
+}
+
+fn placement(sprite: Sprite) -> Text {
+  "translate({coordinates(sprite.at)}) rotate({number(sprite.degrees)}) scale({number(sprite.scale, places: 3)})"
+}
