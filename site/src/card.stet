@@ -3,7 +3,9 @@ import ./art/map
 import ./rules/chart { Chart }
 import ./rules/course { Course }
 import ./rules/crossing { Crossing }
+import ./rules/journey { Journey }
 import ./rules/message { read_typing }
+import ./rules/pose { Pose }
 
 pub var crossing = Crossing(:north_america, :europe)
 pub var typed = "On my way"
@@ -13,6 +15,30 @@ pub live chart = Chart(@crossing)
 pub live course = Course(@chart, @reading.message)
 pub live frame = map.framing(@chart, @course)
 
-pub fn write(text: Str) { @typed = text }
+pub var journey = Journey(@course)
 
-pub fn choose(chosen: Crossing) { @crossing = chosen }
+pub live position = @journey.position
+pub live pose = Pose(@course, @position)
+
+pub fn write(text: Str) {
+  before = @course
+  @typed = text
+  if @course != before { @journey = @journey.rebuilt(before, @course) }
+}
+
+pub fn choose(chosen: Crossing) {
+  @crossing = chosen
+  @journey = Journey(@course)
+}
+
+task keep_time {
+  var last_frame = await Window.next_frame()
+  loop {
+    now = await Window.next_frame()
+
+    // A hidden tab gets no frames, and she shouldn't leap ahead when it comes back.
+    elapsed = u16((now.round() - last_frame.round()).to_int_clamped(0, 250))
+    last_frame = now
+    @journey.advance(elapsed, 1)
+  }
+}

@@ -2,9 +2,9 @@
 import extra/zoomable { Zoomable }
 import ./art/map
 import ./art/sprite { view_box }
-import ./art/tubing
+import ./bars { Bars }
 import ./card
-import ./picture { Drawn, Sprites }
+import ./picture { Sprites }
 
 pub view Ocean() {
   <Zoomable label="Chart of the crossing">
@@ -16,10 +16,7 @@ pub view Ocean() {
       aria-label="Monkey bars that read: {card.reading.message.text()}"
     >
       <Sprites sprites={map.sprites(card.chart, card.frame)}/>
-      <Sprites sprites={card.course.legs.map(tubing.post)}/>
-      <Sprites sprites={card.course.legs.map(leg => tubing.link(leg.link))}/>
-      <Sprites sprites={card.course.legs.map(tubing.letter)}/>
-      <Sprites sprites={card.course.legs.map(tubing.letter_rungs)}/>
+      <Bars/>
     </svg>
   </Zoomable>
 }

@@ -1,5 +1,5 @@
 // Draws sprites on the page.
-import ./art/sprite { Sprite, coordinates, number }
+import ./art/sprite { Sprite, coordinates, dash_offset, drawing_dashes, number }
 
 pub view Sprites(sprites: [Sprite]) {
   for i, each in sprites key i { <Drawn sprite={each}/> }
@@ -13,6 +13,9 @@ pub view Drawn(sprite: Sprite) {
         fill={shape.fill.css}
         stroke={shape.stroke.css}
         stroke-width={shape.width}
+        pathLength={shape.drawn.map(_ => 1)}
+        stroke-dasharray={shape.drawn.map(_ => drawing_dashes)}
+        stroke-dashoffset={shape.drawn.map(dash_offset)}
       />
     }
     for i, label in sprite.labels key i {

@@ -30,7 +30,19 @@ pub table Ink | css: Literal {
   chestnut    | "#5b3423"
 }
 
-pub data Shape { path: Text, fill: Ink = :clear, stroke: Ink = :clear, width: F64 = 0 }
+pub data Shape {
+  path: Text,
+  fill: Ink = :clear,
+  stroke: Ink = :clear,
+  width: F64 = 0,
+  drawn: F64? = none,  // How much of the stroke shows, from 0 to 1, if it's being drawn.
+}
+
+// A stroke is drawn by sliding one long dash along a path that's declared to be 1 long. The dash
+// starts a little before the path, or its round cap would show as a dot.
+pub const drawing_dashes = "1 3"
+
+pub fn dash_offset(drawn: F64) -> Text { number((1.0 - drawn) * 1.01, places: 3) }
 
 pub table Anchor | css: Literal {
   start          | "start"

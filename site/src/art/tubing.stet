@@ -1,12 +1,14 @@
 // The letters and the links between them.
 import ../rules/course { Bar, Leg, rungs }
 import ../rules/geometry { point }
-import ./sprite { Sprite, ellipse, line, polyline }
+import ../rules/journey { part_crossed }
+import ./sprite { Ink, Shape, Sprite, ellipse, line, polyline }
 
 // How far the sea is below the foot of a letter. She clears it by the length of a sensible shoe.
 pub const clearance = 185.0
 
 const tube_width = 13.0
+const paints: List<Ink> = [:yellow, :pink, :green, :orange]
 
 pub fn letter(leg: Leg) -> Sprite {
   path = leg.strokes.map(stroke => polyline(stroke.line.points)).join("")
@@ -14,6 +16,12 @@ pub fn letter(leg: Leg) -> Sprite {
     name: "letter",
     shapes: [line(path, :navy, tube_width + 7.0), line(path, :white, tube_width)],
   }
+}
+
+// The colour that she has left on a stroke of the letter that's at this index.
+pub fn paint(stroke: Bar, index: Int, progress: Int) -> Sprite {
+  whole = line(polyline(stroke.line.points), paints[index % paints.size], tube_width)
+  Sprite { name: "paint", shapes: [Shape { ..whole, drawn: part_crossed(stroke, progress) }] }
 }
 
 pub fn letter_rungs(leg: Leg) -> Sprite {

@@ -1,5 +1,5 @@
 // How far she has got, and which rungs have come up out of the sea. Times are in milliseconds.
-import ./course { Course }
+import ./course { Bar, Course }
 
 pub const swing_time = 250
 pub const rise_time = 600
@@ -19,6 +19,17 @@ pub data Position {
 pub fn Position.hold(self) -> Int { @progress / swing_time }
 
 pub fn duration(course: Course) -> Int { (course.holds.size - 1) * swing_time }
+
+// How much of a bar her leading hand has passed, from 0 to 1.
+pub fn part_crossed(bar: Bar, progress: Int) -> F64 {
+  time = progress - bar.first_hold * swing_time
+  (swings, last) = (time / swing_time, bar.stops.size - 1)
+  if time <= 0 { return 0.0 }
+  if swings >= last { return 1.0 }
+
+  (from, to) = (bar.stops[swings], bar.stops[swings + 1])
+  (from + (to - from) * F64(time % swing_time) / F64(swing_time)) / bar.stops[last]
+}
 
 pub type Journey {
   pub readonly position: Position,

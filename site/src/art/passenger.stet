@@ -1,0 +1,71 @@
+// The passenger. Her parts are drawn facing right, and are measured from her shoulder.
+import ../rules/geometry { point, rotated }
+import ../rules/pose { Arm, Pose }
+import ./sprite { Ink, Shape, Sprite, circle, flat, line, outlined, polyline, tube }
+
+// This is her expression in all circumstances.
+pub const head: List<Shape> = [
+  outlined("M1 -9H8V1H1Z", :peach),
+  outlined("M-7 -6C-11 -14 -12 -33 5 -33C20 -33 21 -20 19 -8Z", :chestnut),
+  outlined(circle(7, -17.5, 11), :peach, width: 1.6),
+  flat(
+    "M-6 -8C-9 -24 -4 -31 6 -31C15 -31 18 -27 19 -21C12 -21 6 -23 3 -25C2 -20 0 -18 1 -8Z",
+    :chestnut,
+  ),
+  flat(circle(7.5, -17.5, 1.25) + circle(14, -17.5, 1.25), :navy),
+  line("M8.5 -11.8H12.5", :navy, 1.2),
+]
+
+const cardigan_and_skirt: List<Shape> = [
+  outlined("M-9 32H10L15 69H-14Z", :slate),
+  outlined("M-10 2Q-9 -4 0 -4H7Q13 -1 13 12L11 36H-11Z", :teal),
+  outlined("M0 -4H9L7 6Z", :white, width: 1.4),
+  flat(circle(7.5, 13, 1.2) + circle(7.5, 21, 1.2) + circle(7, 29, 1.2), :white),
+]
+
+const coat: List<Shape> = [
+  outlined("M-11 2Q-10 -5 -1 -5L7 7L10 -3Q14 0 14 12L12 31L18 61H-18L-11 31Z", :camel),
+  line("M7 7L6 31L8 61", :navy, 1.3),
+  outlined("M-11 28H12V33H-11Z", :umber, width: 1.5),
+  flat(circle(10, 14, 1.2) + circle(9.6, 22, 1.2), :navy),
+]
+
+const leg_and_shoe: List<Shape> =
+  tube("M0 0L1 23L0 44", :peach, 5) + [outlined("M-4 44Q2 46 5 45Q11 46 11 50.5H-4Z", :chestnut)]
+
+// Her parts from back to front.
+pub fn sprites(pose: Pose) -> List<Sprite> {
+  arm(pose, pose.far_arm, :camel)
+    + [
+      leg(pose, -1),
+      leg(pose, 1),
+      on_body("passenger", head + cardigan_and_skirt, pose),
+      on_body("coat", coat, pose),
+    ]
+    + arm(pose, pose.near_arm, :camel)
+}
+
+fn on_body(name: Literal, shapes: [Shape], pose: Pose) -> Sprite {
+  Sprite { name, shapes, at: pose.shoulder, degrees: pose.lean }
+}
+
+fn arm(pose: Pose, limb: Arm, sleeve: Ink) -> List<Sprite> {
+  [
+    Sprite {
+      name: "arm",
+      shapes: tube(polyline([pose.shoulder, limb.elbow, limb.hand]), sleeve, 5.5),
+    },
+    Sprite { name: "hand", shapes: [outlined(circle(0, 0, 5.2), :peach)], at: limb.hand },
+  ]
+}
+
+// `side` is 1 for the near leg, and -1 for the far one.
+fn leg(pose: Pose, side: F64) -> Sprite {
+  hip = pose.shoulder + rotated(point(side * -4.5, 50), pose.lean)
+  Sprite {
+    name: "leg",
+    shapes: leg_and_shoe,
+    at: hip,
+    degrees: pose.lean * 1.4 - side * pose.stride * 11.0,
+  }
+}
