@@ -55,3 +55,29 @@ test "deleting the bars from under her leaves her on the last rung that remains"
   tab.press("backspace")
   expect has_hand_at(tab, -105, -156)
 }
+
+fn is_wearing_coat(tab: BrowserTab) -> Bool {
+  tab.attribute(css("#ocean [data-name=coat]"), "transform")
+    == tab.attribute(css("#ocean [data-name=cardigan]"), "transform")
+}
+
+test "one letter short she keeps her coat, and with that letter someone takes it" {
+  tab = open_tab("/")
+  tab.set_frame_rate(4)
+  tab.type("Your message", "see you in jun")
+  wait(45s)
+  expect has_hand_at(tab, 1380, 0) and is_wearing_coat(tab)
+  tab.press("e")
+  wait(10s)
+  expect has_hand_at(tab, 1605, -156) and not is_wearing_coat(tab)
+  tab.press("backspace")
+  expect has_hand_at(tab, 1380, 0) and is_wearing_coat(tab)
+}
+
+test "in Antarctica she's met by a penguin" {
+  tab = open_tab("/")
+  expect tab.count(css("#ocean [data-name=friend]")) == 1
+  tab.type("They are in", "Antarctica")
+  expect tab.count(css("#ocean [data-name=friend]")) == 0
+  expect tab.count(css("#ocean [data-name=penguin]")) == 1
+}

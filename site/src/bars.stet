@@ -1,5 +1,6 @@
 // The monkey bars as they are at this moment, with the passenger on them.
 import ./art/passenger
+import ./art/shores
 import ./art/sprite { view_box }
 import ./art/tubing
 import ./card
@@ -9,6 +10,10 @@ import ./rules/geometry { Area, ease, point }
 import ./rules/journey { swing_time }
 
 pub view Bars() {
+  live time_ashore = shores.time_ashore(card.course, card.position)
+
+  <Sprites sprites={shores.gates(card.crossing)}/>
+  <Sprites sprites={shores.greeter(card.crossing, @time_ashore)}/>
   for i, leg in card.course.legs key i {
     <Rising leg={leg}><Drawn sprite={tubing.post(leg)}/></Rising>
   }
@@ -19,7 +24,7 @@ pub view Bars() {
     <Fitted hold={gangway.first_hold}><Drawn sprite={tubing.link(gangway)}/></Fitted>
   }
   for i, leg in card.course.legs key i { <Letter leg={leg} index={i}/> }
-  <Sprites sprites={passenger.sprites(card.pose)}/>
+  <Sprites sprites={passenger.sprites(card.pose, @time_ashore)}/>
 }
 
 view Letter(leg: Leg, index: Int) {

@@ -1,5 +1,5 @@
 // The passenger. Her parts are drawn facing right, and are measured from her shoulder.
-import ../rules/geometry { point, rotated }
+import ../rules/geometry { Point, ease, pi, point, rotated }
 import ../rules/pose { Arm, Pose }
 import ./sprite { Ink, Shape, Sprite, circle, flat, line, outlined, polyline, tube }
 
@@ -33,30 +33,46 @@ const coat: List<Shape> = [
 const leg_and_shoe: List<Shape> =
   tube("M0 0L1 23L0 44", :peach, 5) + [outlined("M-4 44Q2 46 5 45Q11 46 11 50.5H-4Z", :chestnut)]
 
-// Her parts from back to front.
-pub fn sprites(pose: Pose) -> List<Sprite> {
-  arm(pose, pose.far_arm, :camel)
-    + [
-      leg(pose, -1),
-      leg(pose, 1),
-      on_body("passenger", head + cardigan_and_skirt, pose),
-      on_body("coat", coat, pose),
-    ]
-    + arm(pose, pose.near_arm, :camel)
+// From her shoulder to the greeter's hand.
+const coat_hook = point(68, 10)
+
+// Her parts from back to front. Her face and her hands come last, so that no sleeve hides them.
+pub fn sprites(pose: Pose, time_ashore: F64) -> List<Sprite> {
+  handed_over = ease((time_ashore - 900.0) / 900.0)
+  sleeve: Ink = if handed_over > 0.0 { :teal } else { :camel }
+  carried = coat_hook * handed_over - point(0, 18.0 * (handed_over * pi).sin())
+  [
+    arm(pose, pose.far_arm, sleeve),
+    leg(pose, -1),
+    leg(pose, 1),
+    on_body("cardigan", cardigan_and_skirt, pose),
+    Sprite { ..on_body("coat", coat, pose), at: pose.shoulder + carried },
+    Sprite {
+      name: "sleeve",
+      shapes: tube("M-1 1L-3 24L-1 44", :camel, 5.5),
+      at: pose.shoulder + carried,
+      opacity: handed_over.ceil(),
+    },
+    arm(pose, pose.near_arm, sleeve),
+    on_body("head", head, pose),
+    hand(pose.far_arm.hand),
+    hand(pose.near_arm.hand),
+  ]
+}
+
+pub fn hand(at: Point) -> Sprite {
+  Sprite { name: "hand", shapes: [outlined(circle(0, 0, 5.2), :peach)], at }
 }
 
 fn on_body(name: Literal, shapes: [Shape], pose: Pose) -> Sprite {
   Sprite { name, shapes, at: pose.shoulder, degrees: pose.lean }
 }
 
-fn arm(pose: Pose, limb: Arm, sleeve: Ink) -> List<Sprite> {
-  [
-    Sprite {
-      name: "arm",
-      shapes: tube(polyline([pose.shoulder, limb.elbow, limb.hand]), sleeve, 5.5),
-    },
-    Sprite { name: "hand", shapes: [outlined(circle(0, 0, 5.2), :peach)], at: limb.hand },
-  ]
+fn arm(pose: Pose, limb: Arm, sleeve: Ink) -> Sprite {
+  Sprite {
+    name: "arm",
+    shapes: tube(polyline([pose.shoulder, limb.elbow, limb.hand]), sleeve, 5.5),
+  }
 }
 
 // `side` is 1 for the near leg, and -1 for the far one.
