@@ -82,6 +82,9 @@ h1, p { margin: 0; }
 .form .swap { width: 44px; }
 .form .message input { font-size: 1.3rem; letter-spacing: 0.04em; text-transform: uppercase; }
 
+.announcements { display: flex; flex-wrap: wrap; gap: 0 1em; font-size: 1rem; font-weight: 700; }
+.apology { color: #b8160e; overflow-wrap: anywhere; }
+
 /* The pictures */
 
 .panels { display: grid; grid-template-columns: minmax(0, 3.2fr) minmax(0, 1fr); gap: 10px; }
@@ -99,6 +102,7 @@ h1, p { margin: 0; }
   body { padding: 6px; }
   .safety-card { padding-inline: 8px; }
   .form { grid-template-columns: 1fr auto 1fr; }
+  .announcements { min-height: 3em; align-content: center; font-size: 0.85rem; }
   .form .message { grid-column: 1 / -1; }
   .panels { grid-template-columns: minmax(0, 1fr); }
 }

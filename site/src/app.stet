@@ -1,3 +1,5 @@
+import ./announcements
+import ./card
 import ./form { Form }
 import ./ocean { Ocean }
 
@@ -8,6 +10,10 @@ view Page() {
       <p>"Type to someone far away. Your words will be used as monkey bars."</p>
     </header>
     <Form/>
+    <div class="announcements" role="status">
+      <p>{announcements.progress(card.crossing, card.missing, card.stage)}</p>
+      for apology in announcements.apologies(card.reading) { <p class="apology">{apology}</p> }
+    </div>
     <div class="panels">
       <div class="main-panel"><Ocean/></div>
     </div>

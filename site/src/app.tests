@@ -81,3 +81,54 @@ test "in Antarctica she's met by a penguin" {
   expect tab.count(css("#ocean [data-name=friend]")) == 0
   expect tab.count(css("#ocean [data-name=penguin]")) == 1
 }
+
+fn announced(tab: BrowserTab) -> List<Text> { tab.texts(css(".announcements p")) }
+
+test "the signs give the continents, the distance and the letters that are missing" {
+  tab = open_tab("/")
+  tab.type("Your message", "hi")
+  expect tab.texts(css("#ocean text")) == [
+    "NORTH AMERICA", "from Kitty Hawk", "EUROPE", "to Lisbon", "Atlantic, 5,732 km",
+    "1 letter = 400 km", "N", "13 MORE LETTERS",
+  ]
+  expect tab.count(css("#ocean [data-name=missing] path")) == 13
+
+  tab.type("You are in", "Asia")
+  tab.type("They are in", "South America")
+  expect tab.texts(css("#ocean text")) == [
+    "ASIA", "from Choshi", "SOUTH AMERICA", "to Valparaíso", "Pacific, 17,039 km",
+    "1 letter = 400 km", "N", "41 MORE LETTERS",
+  ]
+}
+
+test "each stage of the journey is announced" {
+  tab = open_tab("/")
+  tab.set_frame_rate(4)
+  tab.type("Your message", " ".repeat(20))
+  expect announced(tab) == ["Kitty Hawk to Lisbon is 15 letters. Please begin typing."]
+  tab.type("Your message", "see you in jun")
+  expect announced(tab) == ["Type 1 more letter to reach Lisbon."]
+  wait(45s)
+  expect announced(tab)
+    == ["She is dangling above the Atlantic. This is normal. Type 1 more letter to reach Lisbon."]
+  tab.press("e")
+  expect announced(tab) == ["Your message reaches Lisbon. She is on her way."]
+  expect tab.count(css("#ocean [data-name=missing]")) == 0
+  wait(10s)
+  expect announced(tab) == ["She has arrived in Lisbon. Someone is there to take her coat."]
+
+  // A space at the end changes nothing, so it doesn't send her back out to sea.
+  tab.press("space")
+  expect announced(tab) == ["She has arrived in Lisbon. Someone is there to take her coat."]
+}
+
+test "the card says what it has had to leave out" {
+  tab = open_tab("/")
+  tab.type("Your message", "")
+  tab.paste("Your message", "🐋 " + "a".repeat(81))
+  expect announced(tab)[1..] == [
+    "We regret that no tubing is carried for: 🐋",
+    "Your allowance is 80 letters. The rest will not travel.",
+  ]
+  expect tab.count(css("#ocean [data-name=letter]")) == 80
+}

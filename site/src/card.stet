@@ -14,10 +14,12 @@ pub live reading = read_typing(@typed)
 pub live chart = Chart(@crossing)
 pub live course = Course(@chart, @reading.message)
 pub live frame = map.framing(@chart, @course)
+pub live missing = @crossing.letters_missing(@reading.message.letters.size)
 
 pub var journey = Journey(@course)
 
 pub live position = @journey.position
+pub live stage = @journey.stage(@course)
 pub live pose = Pose(@course, @position)
 
 pub fn write(text: Str) {

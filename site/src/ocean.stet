@@ -1,6 +1,7 @@
 // The card's main picture.
 import extra/zoomable { Zoomable }
 import ./art/map
+import ./art/signs
 import ./art/sprite { view_box }
 import ./bars { Bars }
 import ./card
@@ -16,6 +17,7 @@ pub view Ocean() {
       aria-label="Monkey bars that read: {card.reading.message.text()}"
     >
       <Sprites sprites={map.sprites(card.chart, card.frame)}/>
+      <Sprites sprites={signs.sprites(card.chart, card.frame, card.missing)}/>
       <Bars/>
     </svg>
   </Zoomable>

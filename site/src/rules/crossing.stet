@@ -48,6 +48,13 @@ pub fn Crossing.letters_needed(self) -> Int {
   (@km + km_per_letter - 1) / km_per_letter
 }
 
+pub fn Crossing.letters_missing(self, written: Size) -> Int {
+  claim (result == 0) == (written * 400 >= @km)
+  claim if result != 0 { result > 0 and written + result == @letters_needed() }
+
+  max(@letters_needed() - written, 0)
+}
+
 // Where a place is on a globe of radius 1.
 pub fn globe_point(longitude: F64, latitude: F64) -> Vec3<F64> {
   (east, north) = (direction(longitude), direction(latitude))

@@ -1,0 +1,30 @@
+// What the cabin crew would say.
+import ./rules/crossing { Crossing }
+import ./rules/journey { Stage }
+import ./rules/message { Reading, longest }
+
+pub fn progress(crossing: Crossing, missing: Int, stage: Stage) -> Text {
+  (from, to) = (crossing.departure.title, crossing.arrival.title)
+  request = "Type {missing.with_noun("more letter", "more letters")} to reach {to}."
+  match stage {
+    :waiting => "{from} to {to} is {missing} letters. Please begin typing."
+    :swinging if missing > 0 => request
+    :swinging => "Your message reaches {to}. She is on her way."
+    :dangling => "She is dangling above the {crossing.ocean.title}. This is normal. {request}"
+    :arrived => "She has arrived in {to}. Someone is there to take her coat."
+  }
+}
+
+pub fn apologies(reading: Reading) -> List<Text> {
+  var lines = List<Text>()
+  if not reading.left_out.is_empty() {
+    left_out = reading.left_out.map(letter => "{letter}").join(" ")
+    lines.push("We regret that no tubing is carried for: {left_out}")
+  }
+
+  if reading.is_cut_short {
+    lines.push("Your allowance is {longest} letters. The rest will not travel.")
+  }
+
+  lines
+}
