@@ -1,5 +1,6 @@
 // What's on the card, and everything that follows from it.
 import ./art/map
+import ./art/sprite { loop_time }
 import ./rules/chart { Chart }
 import ./rules/course { Course }
 import ./rules/crossing { Crossing }
@@ -17,6 +18,10 @@ pub live frame = map.framing(@chart, @course)
 pub live missing = @crossing.letters_missing(@reading.message.letters.size)
 
 pub var journey = Journey(@course)
+
+// The whale goes round a short loop, whatever she's doing.
+var loop_clock = 0
+pub live phase = F64(@loop_clock) / F64(loop_time)
 
 pub live position = @journey.position
 pub live stage = @journey.stage(@course)
@@ -42,5 +47,6 @@ task keep_time {
     elapsed = u16((now.round() - last_frame.round()).to_int_clamped(0, 250))
     last_frame = now
     @journey.advance(elapsed, 1)
+    @loop_clock = (@loop_clock + elapsed) % loop_time
   }
 }
