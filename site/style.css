@@ -88,7 +88,7 @@ h1, p { margin: 0; }
 /* The pictures */
 
 .panels { display: grid; grid-template-columns: minmax(0, 3.2fr) minmax(0, 1fr); gap: 10px; }
-.main-panel { overflow: hidden; border: var(--rule); border-radius: 12px; background: white; }
+.main-panel, .insets li { overflow: hidden; border: var(--rule); border-radius: 12px; background: white; }
 
 .picture {
   display: block;
@@ -98,6 +98,37 @@ h1, p { margin: 0; }
   stroke-linejoin: round;
 }
 
+.insets { display: grid; gap: 10px; margin: 0; padding: 0; list-style: none; }
+
+.insets li {
+  position: relative;
+  display: grid;
+  grid-template-rows: auto 1fr;
+  margin: 0;
+  container-type: inline-size;
+}
+
+.insets p {
+  align-content: center;
+  padding: 2px 6px;
+  border-top: 2px solid var(--navy);
+  font-size: max(0.72rem, 4.7cqi);
+  font-weight: 700;
+  line-height: 1.2;
+  text-align: center;
+}
+
+.numeral {
+  position: absolute;
+  width: 1.45em;
+  border-bottom-right-radius: 8px;
+  background: var(--navy);
+  color: white;
+  font-size: 6.5cqi;
+  line-height: 1.45;
+  text-align: center;
+}
+
 @media (max-width: 820px) {
   body { padding: 6px; }
   .safety-card { padding-inline: 8px; }
@@ -105,4 +136,10 @@ h1, p { margin: 0; }
   .announcements { min-height: 3em; align-content: center; font-size: 0.85rem; }
   .form .message { grid-column: 1 / -1; }
   .panels { grid-template-columns: minmax(0, 1fr); }
+  .insets { grid-template-columns: repeat(3, 1fr); gap: 6px; }
+}
+
+@media (max-width: 520px) {
+  .insets { grid-template-columns: 1fr 1fr; }
+  .insets li:last-child { grid-column: 1 / -1; }
 }

@@ -1,6 +1,7 @@
 import ./announcements
 import ./card
 import ./form { Form }
+import ./insets { Insets }
 import ./ocean { Ocean }
 
 view Page() {
@@ -16,6 +17,7 @@ view Page() {
     </div>
     <div class="panels">
       <div class="main-panel"><Ocean/></div>
+      <Insets/>
     </div>
   </main>
 }

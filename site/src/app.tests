@@ -87,15 +87,15 @@ fn announced(tab: BrowserTab) -> List<Text> { tab.texts(css(".announcements p"))
 test "the signs give the continents, the distance and the letters that are missing" {
   tab = open_tab("/")
   tab.type("Your message", "hi")
-  expect tab.texts(css("#ocean text")) == [
+  expect tab.texts(css("#ocean :not([data-name=missing]) > text")) == [
     "NORTH AMERICA", "from Kitty Hawk", "EUROPE", "to Lisbon", "Atlantic, 5,732 km",
     "1 letter = 400 km", "N", "13 MORE LETTERS",
   ]
-  expect tab.count(css("#ocean [data-name=missing] path")) == 13
+  expect tab.texts(css("#ocean [data-name=missing]")).join(" ") == "3 4 5 6 7 8 9 10 11 12 13 14 15"
 
   tab.type("You are in", "Asia")
   tab.type("They are in", "South America")
-  expect tab.texts(css("#ocean text")) == [
+  expect tab.texts(css("#ocean :not([data-name=missing]) > text")) == [
     "ASIA", "from Choshi", "SOUTH AMERICA", "to Valparaíso", "Pacific, 17,039 km",
     "1 letter = 400 km", "N", "41 MORE LETTERS",
   ]
@@ -131,4 +131,22 @@ test "the card says what it has had to leave out" {
     "Your allowance is 80 letters. The rest will not travel.",
   ]
   expect tab.count(css("#ocean [data-name=letter]")) == 80
+}
+
+test "a message that's too short gets the life vest, and one that's long enough gets the coat" {
+  tab = open_tab("/")
+  tab.set_frame_rate(4)
+  tab.type("Your message", "hi")
+  expect tab.texts(css(".insets li")) == [
+    "1 Keep one hand on a rung at all times.",
+    "2 Lift feet for whales. Do not mention it.",
+    "3 a b c If words run out, put on your life vest.",
+  ]
+  expect tab.attribute(css("#ocean [data-name=vest]"), "opacity") == "0"
+  wait(12s)
+  expect tab.attribute(css("#ocean [data-name=vest]"), "opacity") == "1"
+
+  tab.paste("Your message", ", see you soon")
+  expect tab.texts(css(".insets p"))[2] == "On arrival, surrender your coat."
+  expect tab.attribute(css("#ocean [data-name=vest]"), "opacity") == "0"
 }

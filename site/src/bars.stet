@@ -1,5 +1,5 @@
 // The monkey bars as they are at this moment, with the passenger on them.
-import ./art/passenger
+import ./art/passenger { Manner }
 import ./art/shores
 import ./art/sprite { view_box }
 import ./art/tubing
@@ -24,7 +24,7 @@ pub view Bars() {
     <Fitted hold={gangway.first_hold}><Drawn sprite={tubing.link(gangway)}/></Fitted>
   }
   for i, leg in card.course.legs key i { <Letter leg={leg} index={i}/> }
-  <Sprites sprites={passenger.sprites(card.pose, @time_ashore)}/>
+  <Sprites sprites={passenger.sprites(card.pose, Manner(card.course, card.position))}/>
 }
 
 view Letter(leg: Leg, index: Int) {

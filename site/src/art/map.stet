@@ -1,5 +1,6 @@
 // The sea and the land.
 import ../rules/chart { Chart, Land, landing }
+import ../rules/continents { Continent }
 import ../rules/course { Course, arrival_gate }
 import ../rules/geometry { Area, Line, point }
 import ./sprite { Ink, Shape, Sprite, coordinates, flat, line, polygon, rectangle }
@@ -8,7 +9,10 @@ pub const aspect = 5.0 / 3.0
 
 // The part of the chart that's shown: both shores and all of the bars, with room to hang below.
 pub fn framing(chart: Chart, course: Course) -> Area {
-  bounds = Area.around(course.holds + [arrival_gate(landing(chart.crossing))])
+  gate = arrival_gate(landing(chart.crossing))
+
+  // The arrows by the gates have to clear the signs in the corners.
+  bounds = Area.around(course.holds + [gate - point(0, 400), gate + point(0, 170)])
   width = max(bounds.width * 1.12 + 260.0, (bounds.height * 1.15 + 300.0) * aspect)
   Area.centred(bounds.at(0.5, 0.5) + point(30, 70), width, width / aspect)
 }
@@ -17,7 +21,7 @@ pub fn framing(chart: Chart, course: Course) -> Area {
 pub fn unit(frame: Area) -> F64 { frame.width / 1000.0 }
 
 pub fn sprites(chart: Chart, frame: Area) -> List<Sprite> {
-  lands = chart.lands.map(land => flat(coast(land), colour(chart, land)))
+  lands = chart.lands.map(land => flat(coast(land), colour(chart, land.continent)))
   shallows = lands.map(land => line(land.path, :shallows, 16.0 * unit(frame)))
   [
     Sprite { name: "sea", shapes: [flat(rectangle(frame), :sea)] },
@@ -32,9 +36,10 @@ fn coast(land: Land) -> Text {
   polygon(Line.rounded([seam] + land.coast + [seam], 20).points)
 }
 
-fn colour(chart: Chart, land: Land) -> Ink {
-  if land.continent == chart.crossing.from { return :straw }
-  if land.continent == chart.crossing.to { :meadow } else { :sand }
+pub fn colour(chart: Chart, continent: Continent) -> Ink {
+  if continent == :antarctica { return :paper }
+  if continent == chart.crossing.from { return :straw }
+  if continent == chart.crossing.to { :meadow } else { :sand }
 }
 
 fn waves() -> Shape {

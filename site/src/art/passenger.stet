@@ -1,10 +1,14 @@
 // The passenger. Her parts are drawn facing right, and are measured from her shoulder.
+import ../rules/course { Course }
 import ../rules/geometry { Point, ease, pi, point, rotated }
+import ../rules/journey { Position, duration }
 import ../rules/pose { Arm, Pose }
-import ./sprite { Ink, Shape, Sprite, circle, flat, line, outlined, polyline, tube }
+import ./sprite {
+  Ink, Shape, Sprite, circle, ellipse, flat, line, number, outlined, polyline, tube,
+}
 
 // This is her expression in all circumstances.
-pub const head: List<Shape> = [
+const head: List<Shape> = [
   outlined("M1 -9H8V1H1Z", :peach),
   outlined("M-7 -6C-11 -14 -12 -33 5 -33C20 -33 21 -20 19 -8Z", :chestnut),
   outlined(circle(7, -17.5, 11), :peach, width: 1.6),
@@ -30,37 +34,69 @@ const coat: List<Shape> = [
   flat(circle(10, 14, 1.2) + circle(9.6, 22, 1.2), :navy),
 ]
 
+const empty_sleeve = tube("M-1 1L-3 24L-1 44", :camel, 5.5)
+
 const leg_and_shoe: List<Shape> =
   tube("M0 0L1 23L0 44", :peach, 5) + [outlined("M-4 44Q2 46 5 45Q11 46 11 50.5H-4Z", :chestnut)]
 
 // From her shoulder to the greeter's hand.
 const coat_hook = point(68, 10)
 
+// What she's doing, besides holding on. All but `vest_lift` go from 0 to 1.
+pub data Manner {
+  coat_off: F64 = 0,
+  feet_lifted: F64 = 0,
+  vest: F64 = 0,
+  vest_air: F64 = 0,
+  vest_lift: F64 = 0,  // How far above her shoulders she's holding the vest.
+}
+
+pub fn Manner.new(course: Course, position: Position) -> Manner {
+  rested = F64(position.rested)
+  if position.progress < duration(course) or course.legs.is_empty() { return Manner {} }
+  if course.reaches_land() { return Manner.ashore(rested) }
+  Manner { vest: ease((rested - 1000.0) / 300.0), vest_air: ease((rested - 2200.0) / 300.0) }
+}
+
+pub fn Manner.ashore(time: F64) -> Manner { Manner { coat_off: ease((time - 900.0) / 900.0) } }
+
 // Her parts from back to front. Her face and her hands come last, so that no sleeve hides them.
-pub fn sprites(pose: Pose, time_ashore: F64) -> List<Sprite> {
-  handed_over = ease((time_ashore - 900.0) / 900.0)
-  sleeve: Ink = if handed_over > 0.0 { :teal } else { :camel }
-  carried = coat_hook * handed_over - point(0, 18.0 * (handed_over * pi).sin())
+pub fn sprites(pose: Pose, manner: Manner) -> List<Sprite> {
+  sleeve: Ink = if manner.coat_off > 0.0 { :teal } else { :camel }
+  coat_at =
+    pose.shoulder + coat_hook * manner.coat_off - point(0, 18.0 * (manner.coat_off * pi).sin())
+  vest_at = pose.shoulder - point(0, manner.vest_lift)
   [
     arm(pose, pose.far_arm, sleeve),
-    leg(pose, -1),
-    leg(pose, 1),
+    leg(pose, -1, manner.feet_lifted),
+    leg(pose, 1, manner.feet_lifted),
     on_body("cardigan", cardigan_and_skirt, pose),
-    Sprite { ..on_body("coat", coat, pose), at: pose.shoulder + carried },
-    Sprite {
-      name: "sleeve",
-      shapes: tube("M-1 1L-3 24L-1 44", :camel, 5.5),
-      at: pose.shoulder + carried,
-      opacity: handed_over.ceil(),
-    },
+    Sprite { ..on_body("coat", coat, pose), at: coat_at },
+    Sprite { name: "sleeve", shapes: empty_sleeve, at: coat_at, opacity: manner.coat_off.ceil() },
     arm(pose, pose.near_arm, sleeve),
+    Sprite { ..on_body("vest", vest(manner.vest_air), pose), at: vest_at, opacity: manner.vest },
     on_body("head", head, pose),
     hand(pose.far_arm.hand),
     hand(pose.near_arm.hand),
   ]
 }
 
-pub fn hand(at: Point) -> Sprite {
+fn vest(air: F64) -> List<Shape> {
+  (left, right) = (number(-8.0 - 9.0 * air), number(17.0 + 8.0 * air))
+  hem = number(26.0 + 3.0 * air)
+  [
+    outlined(ellipse(4.5, -3.0 - 4.0 * air, 14.0 + 8.0 * air, 5.0 + 7.0 * air), :yellow),
+    outlined(
+      "M4.5 3Q{left} -14 {left} 8V18Q{left} {hem} -2 {hem}H11Q{right} {hem} {right} 18V8Q{right} -14 4.5 3Z",
+      :yellow,
+    ),
+    line("M4.5 3V19", :navy, 1.3),
+    line("M{left} 19H{right}", :navy, 3),
+    line("M13 25V33M10 33H16", :red, 2.4),
+  ]
+}
+
+fn hand(at: Point) -> Sprite {
   Sprite { name: "hand", shapes: [outlined(circle(0, 0, 5.2), :peach)], at }
 }
 
@@ -76,12 +112,12 @@ fn arm(pose: Pose, limb: Arm, sleeve: Ink) -> Sprite {
 }
 
 // `side` is 1 for the near leg, and -1 for the far one.
-fn leg(pose: Pose, side: F64) -> Sprite {
+fn leg(pose: Pose, side: F64, lifted: F64) -> Sprite {
   hip = pose.shoulder + rotated(point(side * -4.5, 50), pose.lean)
   Sprite {
     name: "leg",
     shapes: leg_and_shoe,
     at: hip,
-    degrees: pose.lean * 1.4 - side * pose.stride * 11.0,
+    degrees: pose.lean * 1.4 - side * pose.stride * 11.0 - lifted * 88.0,
   }
 }

@@ -1,12 +1,12 @@
 // The lettering and the arrows on the chart.
-import ../rules/alphabet { letter_height, letter_width }
+import ../rules/alphabet { letter_height }
 import ../rules/chart { Chart, landing, span }
 import ../rules/continents { Continent }
 import ../rules/course { arrival_gate, departure_gate, gate_height }
 import ../rules/crossing { Crossing, km_per_letter }
 import ../rules/geometry { Area, Point, point }
-import ./map { unit }
-import ./sprite { Ink, Label, Sprite, circle, flat, line, outlined, rectangle }
+import ./map { colour, unit }
+import ./sprite { Label, Shape, Sprite, circle, flat, line, outlined, rectangle }
 
 // A fat red arrow, with its tip at this point. At 0 degrees it points to the right.
 pub fn arrow(tip: Point, degrees: F64, length: F64 = 60, scale: F64 = 1) -> Sprite {
@@ -23,10 +23,10 @@ pub fn arrow(tip: Point, degrees: F64, length: F64 = 60, scale: F64 = 1) -> Spri
 pub fn sprites(chart: Chart, frame: Area, missing: Int) -> List<Sprite> {
   crossing = chart.crossing
   [
-    arrow(departure_gate + point(75, -gate_height - 75.0), 0, scale: 2.2),
+    arrow(departure_gate + point(60, 85), 0, scale: 2.2),
     arrow(arrival_gate(landing(crossing)) + point(55, -gate_height - 25.0), 90, scale: 2.2),
-    in_corner(name_board(crossing.from, "from {crossing.departure.title}", :straw), frame, 100, 38),
-    in_corner(name_board(crossing.to, "to {crossing.arrival.title}", :meadow), frame, 900, 38),
+    in_corner(name_board(chart, crossing.from, "from {crossing.departure.title}"), frame, 100, 38),
+    in_corner(name_board(chart, crossing.to, "to {crossing.arrival.title}"), frame, 900, 38),
     in_corner(key(crossing, frame), frame, 12, 534),
     in_corner(compass(chart), frame, 40, 561),
   ] + shortfall(crossing, frame, missing)
@@ -36,12 +36,12 @@ fn in_corner(take sign: Sprite, frame: Area, x: F64, y: F64) -> Sprite {
   Sprite { ..sign, at: frame.at(0, 0) + point(x, y) * unit(frame), scale: unit(frame) }
 }
 
-fn name_board(continent: Continent, detail: Str, colour: Ink) -> Sprite {
+fn name_board(chart: Chart, continent: Continent, detail: Str) -> Sprite {
   Sprite {
     name: "continent",
     shapes: [
       outlined(rectangle(Area.centred(point(0, 0), 176, 52)), :white),
-      outlined("M-88 4H88V26H-88Z", colour),
+      outlined("M-88 4H88V26H-88Z", colour(chart, continent)),
     ],
     labels: [
       Label { text: continent.title.upper_ascii(), at: point(0, -4.5), size: 18 },
@@ -54,7 +54,7 @@ fn key(crossing: Crossing, frame: Area) -> Sprite {
   one_letter = span / unit(frame)
   Sprite {
     name: "key",
-    shapes: [outlined("M0 0H256V54H0Z", :white), line("M58 34v8h{one_letter}v-8", :red, 3)],
+    shapes: [outlined("M0 0H266V54H0Z", :white), line("M58 34v8h{one_letter}v-8", :red, 3)],
     labels: [
       Label {
         text: "{crossing.ocean.title}, {crossing.km.with_commas()} km",
@@ -81,14 +81,9 @@ fn compass(chart: Chart) -> Sprite {
   }
 }
 
-// An empty place for each letter that's still needed, and an arrow that asks for them.
+// A numbered place for each letter that's still needed, and an arrow that asks for them.
 fn shortfall(crossing: Crossing, frame: Area, missing: Int) -> List<Sprite> {
   if missing == 0 { return [] }
-
-  places = List.filled_by(missing, i => {
-    centre = landing(crossing) - point((F64(i) + 0.5) * span, letter_height / 2.0)
-    line(rectangle(Area.centred(centre, letter_width, letter_height)), :white, 5)
-  })
 
   tip = landing(crossing) - point(0, letter_height + 48.0 * unit(frame))
   request = Label {
@@ -98,8 +93,16 @@ fn shortfall(crossing: Crossing, frame: Area, missing: Int) -> List<Sprite> {
     ink: :white,
   }
 
-  [
-    Sprite { name: "missing", shapes: places, opacity: 0.6 },
-    Sprite { ..arrow(tip, 0, length: 146, scale: 1.4 * unit(frame)), labels: [request] },
-  ]
+  first = crossing.letters_needed() - missing + 1
+  List.filled_by(missing, i => empty_place(first + i))
+    + [Sprite { ..arrow(tip, 0, length: 146, scale: 1.4 * unit(frame)), labels: [request] }]
+}
+
+fn empty_place(count: Int) -> Sprite {
+  Sprite {
+    name: "missing",
+    shapes: [Shape { path: circle(0, 0, 33), fill: :deep, stroke: :white, width: 4 }],
+    labels: [Label { text: "{count}", at: point(0, 11), size: 31, ink: :white }],
+    at: point((F64(count) - 0.5) * span, -30),
+  }
 }

@@ -3,7 +3,7 @@ import ../rules/chart { Chart }
 import ../rules/course { Course }
 import ../rules/geometry { Area, Point, direction, point }
 import ./map { unit }
-import ./sprite { Shape, Sprite, circle, flat, line, outlined }
+import ./sprite { Shape, Sprite, circle, flat, line, outlined, tube }
 
 // It faces left, with the middle of its waterline at the origin.
 const body: List<Shape> = [
@@ -16,7 +16,7 @@ const body: List<Shape> = [
   line("M-66 0q6 5 12 0t12 0t12 0t12 0t12 0t12 0t12 0t12 0t12 0t12 0t12 0", :white, 3.5),
 ]
 
-const spout = line("M0 0V-16M0 -4Q-3 -22 -12 -13M0 -4Q3 -22 12 -13", :white, 3)
+const spout = tube("M0 0V-16M0 -4Q-3 -22 -12 -13M0 -4Q3 -22 12 -13", :white, 3)
 
 // `phase` goes from 0 to 1, during which it blows once.
 pub fn sprites(at: Point, scale: F64, phase: F64) -> List<Sprite> {
@@ -24,7 +24,7 @@ pub fn sprites(at: Point, scale: F64, phase: F64) -> List<Sprite> {
   [
     Sprite {
       name: "spout",
-      shapes: [spout],
+      shapes: spout,
       at: at + point(-30, -36) * scale,
       scale: scale * breath,
     },

@@ -20,8 +20,8 @@ pub data Pose {
   shoulder: Point,
   near_arm: Arm,
   far_arm: Arm,
-  lean: F64,    // In degrees, and positive when her feet trail to the left.
-  stride: F64,  // How far her near leg is ahead of the other, from -1 to 1.
+  lean: F64 = 0,    // In degrees, and positive when her feet trail to the left.
+  stride: F64 = 0,  // How far her near leg is ahead of the other, from -1 to 1.
 }
 
 pub fn Pose.new(course: Course, position: Position) -> Pose {
@@ -48,6 +48,21 @@ pub fn Pose.new(course: Course, position: Position) -> Pose {
     far_arm,
     lean: trail(course, position) * (1.0 - settled) + sway,
     stride,
+  }
+}
+
+// For a demonstration, she hangs still from one rung, or stands with her shoulder at the origin.
+pub fn Pose.resting(rung: Point) -> Pose {
+  shoulder = rung + resting_shoulder
+  Pose { shoulder, near_arm: arm(shoulder, shoulder + lowered_hand), far_arm: arm(shoulder, rung) }
+}
+
+pub fn Pose.standing(near_hand: Point, far_hand: Point) -> Pose {
+  shoulder = point(0, 0)
+  Pose {
+    shoulder,
+    near_arm: Arm { elbow: near_hand / 2.0 + point(-12, 8), hand: near_hand },
+    far_arm: Arm { elbow: far_hand / 2.0 + point(15, 8), hand: far_hand },
   }
 }
 

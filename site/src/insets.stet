@@ -1,0 +1,28 @@
+// The numbered insets beside the chart.
+import ./art/demonstrations { Inset, close_up_scale, close_up_shift, inset_area }
+import ./art/sprite { coordinates, view_box }
+import ./bars { Bars }
+import ./card
+import ./picture { Sprites }
+
+pub view Insets() {
+  <ol class="insets">
+    for i, inset in demonstrations.insets(card.course) key i {
+      <li id={inset.name}>
+        <b class="numeral">{i + 1}</b>
+        <Demonstration inset={inset}/>
+        <p>{inset.caption}</p>
+      </li>
+    }
+  </ol>
+}
+
+view Demonstration(inset: Inset) {
+  <svg class="picture" viewBox={view_box(inset_area)} aria-hidden="true">
+    <Sprites sprites={demonstrations.sprites(inset, card.crossing, card.phase)}/>
+    if inset == :close_up {
+      shift = close_up_shift(card.course, card.position.progress)
+      <g transform="translate({coordinates(shift)}) scale({close_up_scale})"><Bars/></g>
+    }
+  </svg>
+}
