@@ -129,6 +129,14 @@ h1, p { margin: 0; }
   text-align: center;
 }
 
+/* The controls */
+
+.controls { display: flex; flex-wrap: wrap; gap: 8px; align-items: center; }
+.controls input { flex: 1 1 6rem; width: auto; min-width: 0; margin-inline: 8px; }
+.controls button { height: 40px; border: 2px solid var(--navy); font-weight: 700; }
+.controls .icon { width: 40px; }
+.controls [aria-pressed="true"] { background: var(--navy); color: white; }
+
 @media (max-width: 820px) {
   body { padding: 6px; }
   .safety-card { padding-inline: 8px; }

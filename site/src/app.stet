@@ -1,5 +1,6 @@
 import ./announcements
 import ./card
+import ./controls { Controls }
 import ./form { Form }
 import ./insets { Insets }
 import ./ocean { Ocean }
@@ -19,5 +20,6 @@ view Page() {
       <div class="main-panel"><Ocean/></div>
       <Insets/>
     </div>
+    <Controls/>
   </main>
 }

@@ -1,4 +1,4 @@
-import test_tabs { css, open_tab, wait, BrowserTab }
+import test_tabs { css, open_blank_tab, open_tab, wait, BrowserTab }
 
 with test_tabs
 
@@ -149,4 +149,47 @@ test "a message that's too short gets the life vest, and one that's long enough 
   tab.paste("Your message", ", see you soon")
   expect tab.texts(css(".insets p"))[2] == "On arrival, surrender your coat."
   expect tab.attribute(css("#ocean [data-name=vest]"), "opacity") == "0"
+}
+
+fn rungs_crossed(tab: BrowserTab) -> Int {
+  tab.value("Rungs crossed").to_int() else panic("a slider holds a number")
+}
+
+test "she can be paused, hurried, moved and started again" {
+  tab = open_tab("/")
+  wait(1725ms)
+  expect rungs_crossed(tab) == 4
+  tab.click("Pause")
+  wait(1s)
+  expect rungs_crossed(tab) == 4
+
+  tab.click("Hurry, calmly")
+  tab.click("Play")
+  wait(1s)
+  expect rungs_crossed(tab) == 20
+
+  tab.click("Pause")
+  tab.type("Rungs crossed", "0")
+  expect has_hand_at(tab, -105, -156) and white_and_coloured(tab).1 == 0
+  tab.type("Rungs crossed", "30")
+  tab.click("Start again")
+  expect rungs_crossed(tab) == 0 and tab.is_visible("Pause")
+}
+
+test "the slider can't put her on a letter that's still under water" {
+  tab = open_tab("/")
+  tab.type("Rungs crossed", "30")
+  expect has_hand_at(tab, -105, -156)
+}
+
+test "with reduced motion, the card shows how each journey ends until Play is pressed" {
+  tab = open_blank_tab()
+  tab.set_reduced_motion(true)
+  tab.visit("/")
+  tab.paste("Your message", " to you")
+  expect announced(tab) == ["She has arrived in Lisbon. Someone is there to take her coat."]
+  expect not is_wearing_coat(tab)
+  tab.click("Play")
+  tab.click("Swap continents")
+  expect has_hand_at(tab, -105, -156)
 }

@@ -1,0 +1,29 @@
+// The buttons below the pictures.
+import icons { Icon }
+import ./card
+
+pub view Controls() {
+  <div class="controls">
+    <button
+      class="icon"
+      aria-label={if card.is_paused { "Play" } else { "Pause" }}
+      on.click={card.toggle_pause()}
+    >
+      <Icon name={if card.is_paused { icons.play } else { icons.pause }}/>
+    </button>
+    <button class="icon" aria-label="Start again" on.click={card.start_again()}>
+      <Icon name={icons.rotate_ccw}/>
+    </button>
+    <button aria-pressed={card.is_hurrying} on.click={card.toggle_hurry()}>
+      <Icon name={icons.fast_forward}/>"Hurry, calmly"
+    </button>
+    <input
+      type="range"
+      aria-label="Rungs crossed"
+      min="0"
+      max={card.course.holds.size - 1}
+      value={card.position.hold()}
+      on.input={card.move_to(value)}
+    />
+  </div>
+}
