@@ -137,6 +137,9 @@ h1, p { margin: 0; }
 .controls .icon { width: 40px; }
 .controls [aria-pressed="true"] { background: var(--navy); color: white; }
 
+/* In its usual corner, a toast would cover the buttons. */
+.toasts { --toasts-inset: 1rem 1rem auto auto; }
+
 @media (max-width: 820px) {
   body { padding: 6px; }
   .safety-card { padding-inline: 8px; }

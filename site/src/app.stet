@@ -1,3 +1,4 @@
+import widgets/toasts
 import ./announcements
 import ./card
 import ./controls { Controls }
@@ -21,5 +22,6 @@ view Page() {
       <Insets/>
     </div>
     <Controls/>
+    <toasts.ToastList/>
   </main>
 }

@@ -193,3 +193,14 @@ test "with reduced motion, the card shows how each journey ends until Play is pr
   tab.click("Swap continents")
   expect has_hand_at(tab, -105, -156)
 }
+
+test "the poster has the crossing and the message that are on the card" {
+  tab = open_tab("/")
+  tab.type("They are in", "Africa")
+  tab.type("Your message", "hi")
+  tab.click("Save poster")
+  [file] = tab.downloads() else panic("one file is saved")
+  expect file.name == "in-the-event-of-ocean-north-america-to-africa.svg"
+  expect file.text().contains("<title>In the Event of Ocean: HI</title>")
+  expect file.text().contains(">to Dakar<")
+}

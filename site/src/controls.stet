@@ -1,6 +1,14 @@
 // The buttons below the pictures.
 import icons { Icon }
+import widgets/toasts
 import ./card
+import ./poster/poster
+
+fn save_poster() {
+  markup = poster.markup(card.crossing, card.reading.message)
+  Files.download(Files.from_bytes(poster.file_name(card.crossing), "image/svg+xml", markup))
+  toasts.show("Your poster is ready. Open it in a browser to see it move.", kind: :success)
+}
 
 pub view Controls() {
   <div class="controls">
@@ -25,5 +33,8 @@ pub view Controls() {
       value={card.position.hold()}
       on.input={card.move_to(value)}
     />
+    <button class="primary" on.click={save_poster()}>
+      <Icon name={icons.download}/>"Save poster"
+    </button>
   </div>
 }
