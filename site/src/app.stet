@@ -1,3 +1,4 @@
+import site
 import widgets/toasts
 import ./announcements
 import ./card
@@ -5,6 +6,8 @@ import ./controls { Controls }
 import ./form { Form }
 import ./insets { Insets }
 import ./ocean { Ocean }
+
+const config = site.Config { base: "./" }
 
 view Page() {
   <main class="safety-card light">

@@ -1,4 +1,5 @@
 // What's on the card, and everything that follows from it.
+import ./address
 import ./art/map
 import ./art/sprite { loop_time, still_time }
 import ./rules/chart { Chart }
@@ -8,8 +9,8 @@ import ./rules/journey { Journey, swing_time }
 import ./rules/message { read_typing }
 import ./rules/pose { Pose }
 
-pub var crossing = Crossing(:north_america, :europe)
-pub var typed = "On my way"
+pub var crossing = address.crossing()
+pub var typed = address.typed()
 
 pub live reading = read_typing(@typed)
 pub live chart = Chart(@crossing)
@@ -64,6 +65,16 @@ pub fn toggle_pause() {
 pub fn toggle_hurry() { @is_hurrying = not @is_hurrying }
 
 pub fn move_to(hold: Int) { @journey.move_to(hold * swing_time) }
+
+// Browsers limit how often an address may change, so this waits for a pause in the typing.
+task keep_address {
+  restart on @crossing, @typed
+
+  await sleep(400ms)
+  if @crossing != address.crossing() or @typed != address.typed() {
+    address.keep(@crossing, @typed)
+  }
+}
 
 task respect_reduced_motion {
   if not Window.matches_media("(prefers-reduced-motion: reduce)") { return }

@@ -1,6 +1,8 @@
 // The buttons below the pictures.
+import browser
 import icons { Icon }
 import widgets/toasts
+import ./address
 import ./card
 import ./poster/poster
 
@@ -8,6 +10,17 @@ fn save_poster() {
   markup = poster.markup(card.crossing, card.reading.message)
   Files.download(Files.from_bytes(poster.file_name(card.crossing), "image/svg+xml", markup))
   toasts.show("Your poster is ready. Open it in a browser to see it move.", kind: :success)
+}
+
+action copy_link() {
+  skip if running
+
+  address.keep(card.crossing, card.typed)
+  if await Clipboard.write(window.location.href) {
+    toasts.show("Link copied. Please pass it to the far continent.", kind: :success)
+  } else {
+    toasts.show("This browser wouldn't copy the link. It's in the address bar.", kind: :warning)
+  }
 }
 
 pub view Controls() {
@@ -33,6 +46,7 @@ pub view Controls() {
       value={card.position.hold()}
       on.input={card.move_to(value)}
     />
+    <button on.click={copy_link()}><Icon name={icons.link}/>"Copy link"</button>
     <button class="primary" on.click={save_poster()}>
       <Icon name={icons.download}/>"Save poster"
     </button>

@@ -1,5 +1,6 @@
 // Where the continents are chosen and the message is typed.
 import icons { Icon }
+import ./address { longest_typing }
 import ./card
 import ./rules/continents { Continent }
 
@@ -28,6 +29,7 @@ pub view Form() {
         id="message"
         autofocus
         autocomplete="off"
+        maxlength={longest_typing}
         placeholder="Type something to them"
         value={card.typed}
         on.input={card.write(value)}

@@ -1,0 +1,22 @@
+// The card is kept in the page's address, so that it outlasts a reload and can be sent as a link.
+import router
+import ./rules/continents { Continent }
+import ./rules/crossing { Crossing }
+
+// This is far more than can be built, and keeps the address to a length that servers accept.
+pub const longest_typing = 240
+
+pub fn crossing() -> Crossing {
+  var chosen = Crossing(:north_america, :europe)
+  if continent("from") is some(from) { chosen = chosen.leaving(from) }
+  if continent("to") is some(to) { chosen = chosen.bound_for(to) }
+  chosen
+}
+
+fn continent(name: Str) -> Continent? { Continent.from_name(try router.query(name)) }
+
+pub fn typed() -> Text { router.query("message") else "On my way" }
+
+pub fn keep(chosen: Crossing, text: Str) {
+  router.replace("?from={chosen.from.name}&to={chosen.to.name}&message={text}")
+}
