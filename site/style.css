@@ -124,7 +124,7 @@ h1, p { margin: 0; }
   border-bottom-right-radius: 8px;
   background: var(--navy);
   color: white;
-  font-size: 6.5cqi;
+  font-size: clamp(0.9rem, 6.5cqi, 1.2rem);
   line-height: 1.45;
   text-align: center;
 }
@@ -143,6 +143,7 @@ h1, p { margin: 0; }
 @media (max-width: 820px) {
   body { padding: 6px; }
   .safety-card { padding-inline: 8px; }
+  .safety-card > header { margin-inline: -8px; padding-inline: 12px; }
   .form { grid-template-columns: 1fr auto 1fr; }
   .announcements { min-height: 3em; align-content: center; font-size: 0.85rem; }
   .form .message { grid-column: 1 / -1; }
@@ -151,6 +152,11 @@ h1, p { margin: 0; }
 }
 
 @media (max-width: 520px) {
+  .safety-card > header { font-size: 0.8rem; }
+  .form { gap: 6px; }
+  .form select { padding-inline: 8px 24px; background-position: right 6px center; }
+  .form .swap { width: 36px; }
+  .controls input ~ button { flex: 1 1 40%; }
   .insets { grid-template-columns: 1fr 1fr; }
   .insets li:last-child { grid-column: 1 / -1; }
 }

@@ -229,3 +229,27 @@ test "a mangled link still opens a card" {
   tab.visit("/?from=asia&to=asia")
   expect (tab.value("You are in"), tab.value("They are in")) == ("europe", "asia")
 }
+
+test "the chart says so when north is far from the top" {
+  tab = open_tab("/")
+  expect tab.texts(css("[data-name=notice]")).is_empty()
+  tab.click("Swap continents")
+  expect tab.texts(css("[data-name=notice]")) == ["The Earth has been turned for your comfort."]
+}
+
+test "the longest message plays on a phone, and saves" {
+  set_time_limit(120s)
+  tab = open_tab("/?from=europe&to=asia&message={"WHALE ".repeat(14)}")
+  tab.resize(360, 740)
+  wait(3s)
+  expect not tab.overflows_horizontally(css("html")) and not tab.overflows_horizontally(css("main"))
+  tab.click("Save poster")
+  expect tab.downloads()[0].body.size < 4_000_000
+}
+
+test "nothing that anyone does disturbs her" {
+  set_time_limit(120s)
+  tab = open_tab("/")
+  tab.set_frame_rate(4)
+  tab.run_random_steps(40)
+}

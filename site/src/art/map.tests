@@ -6,7 +6,7 @@ import ../rules/route { sample_chart, sample_message }
 const signs: List<Area> = [
   Area { left: 0, top: 0, width: 190, height: 66 },
   Area { left: 810, top: 0, width: 190, height: 66 },
-  Area { left: 0, top: 532, width: 280, height: 68 },
+  Area { left: 0, top: 512, width: 280, height: 88 },
 ]
 
 fn expect_in_full_view(chart: Chart, message: Message) {

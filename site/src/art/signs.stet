@@ -29,7 +29,9 @@ pub fn sprites(chart: Chart, frame: Area, missing: Int) -> List<Sprite> {
     in_corner(name_board(chart, crossing.to, "to {crossing.arrival.title}"), frame, 900, 38),
     in_corner(key(crossing, frame), frame, 12, 534),
     in_corner(compass(chart), frame, 40, 561),
-  ] + shortfall(crossing, frame, missing)
+  ]
+    + rotation_notice(chart, frame)
+    + shortfall(crossing, frame, missing)
 }
 
 fn in_corner(take sign: Sprite, frame: Area, x: F64, y: F64) -> Sprite {
@@ -79,6 +81,25 @@ fn compass(chart: Chart) -> Sprite {
     labels: [Label { text: "N", at: point(0, 13), size: 15 }],
     degrees: chart.north,
   }
+}
+
+fn rotation_notice(chart: Chart, frame: Area) -> List<Sprite> {
+  if chart.north.abs() < 60.0 { return [] }
+
+  notice = Sprite {
+    name: "notice",
+    shapes: [outlined("M0 0H266V20H0Z", :navy)],
+    labels: [
+      Label {
+        text: "The Earth has been turned for your comfort.",
+        at: point(133, 14),
+        size: 12,
+        ink: :white,
+      },
+    ],
+  }
+
+  [in_corner(notice, frame, 12, 514)]
 }
 
 // A numbered place for each letter that's still needed, and an arrow that asks for them.

@@ -2,7 +2,7 @@
 import ../art/demonstrations { Inset, inset_area }
 import ../art/map
 import ../art/signs { arrow }
-import ../art/sprite { Label, Sprite, flat, line, outlined, rectangle, typeface, view_box }
+import ../art/sprite { Ink, Label, Sprite, flat, line, outlined, rectangle, typeface, view_box }
 import ../rules/chart { Chart }
 import ../rules/course { Course }
 import ../rules/crossing { Crossing }
@@ -41,6 +41,7 @@ pub fn markup(crossing: Crossing, message: Message) -> Text {
   attributes: List<(Literal, Text)> = [
     ("xmlns", "http://www.w3.org/2000/svg"),
     ("viewBox", view_box(sheet)),
+    ("style", "background: {Ink.navy.css}"),
     ("font-family", typeface),
     ("font-weight", "700"),
     ("stroke-linecap", "round"),
@@ -54,7 +55,7 @@ fn heading(crossing: Crossing) -> Sprite {
     name: "heading",
     shapes: [
       flat(rectangle(sheet), :navy),
-      flat("M20 300V1450q0 30 30 30H1150q30 0 30 -30V300Z", :paper),
+      flat("M20 317V1450q0 30 30 30H1150q30 0 30 -30V317Z", :paper),
       flat("M20 318V50q0 -30 30 -30H1150q30 0 30 30V318Z", :red),
       line(
         List.filled_by(3, row => "M820 {142 + row * 56}{"q27 36 54 0".repeat(6)}").join(""),
