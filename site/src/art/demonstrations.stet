@@ -1,5 +1,4 @@
 // The numbered insets. Each one repeats as its `phase` goes from 0 to 1.
-import ../rules/chart { landing }
 import ../rules/course { Course, arrival_gate, gate_height }
 import ../rules/crossing { Crossing }
 import ../rules/geometry { Area, Point, ease, point }
@@ -105,7 +104,7 @@ fn vest_step(
 }
 
 fn coat(crossing: Crossing, phase: F64) -> List<Sprite> {
-  gate = arrival_gate(landing(crossing))
+  gate = arrival_gate(crossing)
   time_ashore = (phase - 0.1) * 5000.0
   her = passenger.sprites(Pose.resting(gate - point(0, gate_height)), Manner.ashore(time_ashore))
   both = shores.gates(crossing)[1..] + shores.greeter(crossing, time_ashore) + her

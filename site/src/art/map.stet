@@ -1,5 +1,5 @@
 // The sea and the land.
-import ../rules/chart { Chart, Land, landing }
+import ../rules/chart { Chart, Land }
 import ../rules/continents { Continent }
 import ../rules/course { Course, arrival_gate }
 import ../rules/geometry { Area, Line, point }
@@ -9,7 +9,7 @@ pub const aspect = 5.0 / 3.0
 
 // The part of the chart that's shown: both shores and all of the bars, with room to hang below.
 pub fn framing(chart: Chart, course: Course) -> Area {
-  gate = arrival_gate(landing(chart.crossing))
+  gate = arrival_gate(chart.crossing)
 
   // The arrows by the gates have to clear the signs in the corners.
   bounds = Area.around(course.holds + [gate - point(0, 400), gate + point(0, 170)])

@@ -1,5 +1,4 @@
 // The two gates, and whoever is waiting beside the far one.
-import ../rules/chart { landing }
 import ../rules/course { Course, arrival_gate, departure_gate, gate_height }
 import ../rules/crossing { Crossing }
 import ../rules/geometry { ease, point }
@@ -46,7 +45,7 @@ pub fn gates(crossing: Crossing) -> List<Sprite> {
     Sprite {
       name: "gate",
       shapes: [outlined(ellipse(50, 0, 125, 15), :white)] + gate,
-      at: arrival_gate(landing(crossing)),
+      at: arrival_gate(crossing),
     },
   ]
 }
@@ -62,7 +61,7 @@ pub fn time_ashore(course: Course, position: Position) -> F64 {
 
 // The greeter holds out an arm once she has arrived.
 pub fn greeter(crossing: Crossing, time_ashore: F64) -> List<Sprite> {
-  at = arrival_gate(landing(crossing)) + point(132, 0)
+  at = arrival_gate(crossing) + point(132, 0)
   is_penguin = crossing.to == :antarctica
   arm = if is_penguin {
     tube("M0 0V48", :navy, 5)

@@ -24,7 +24,7 @@ pub fn sprites(chart: Chart, frame: Area, missing: Int) -> List<Sprite> {
   crossing = chart.crossing
   [
     arrow(departure_gate + point(60, 85), 0, scale: 2.2),
-    arrow(arrival_gate(landing(crossing)) + point(55, -gate_height - 25.0), 90, scale: 2.2),
+    arrow(arrival_gate(crossing) + point(55, -gate_height - 25.0), 90, scale: 2.2),
     in_corner(name_board(chart, crossing.from, "from {crossing.departure.title}"), frame, 100, 38),
     in_corner(name_board(chart, crossing.to, "to {crossing.arrival.title}"), frame, 900, 38),
     in_corner(key(crossing, frame), frame, 12, 534),

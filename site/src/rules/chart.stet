@@ -12,7 +12,7 @@ pub const span = 100.0
 const units_per_radian = earth_radius_km * span / F64(km_per_letter)
 
 // The landing is this far inland, so the last letter touches land and the one before it doesn't.
-const inland = 30.0
+const inland = 40.0
 
 // Land that's all further than this from the middle, in radians, is out of sight. Drawing it could
 // flood the chart, since the very back of the globe is stretched right round the edge.

@@ -1,6 +1,7 @@
 // The monkey bars: every tube and rung along a route, and the order in which she takes the rungs.
 import ./alphabet
-import ./chart { Chart }
+import ./chart { Chart, landing }
+import ./crossing { Crossing }
 import ./geometry { Line, Point, distance, point, rotated }
 import ./message { Message }
 import ./route { Place, Route }
@@ -13,7 +14,7 @@ pub const gate_height = 156.0
 const gate_setback = 105.0
 pub const departure_gate = point(-gate_setback, 0)
 
-pub fn arrival_gate(landing: Point) -> Point { landing + point(gate_setback, 0) }
+pub fn arrival_gate(crossing: Crossing) -> Point { landing(crossing) + point(gate_setback, 0) }
 
 pub data Rung { at: Point, across: Point }
 
@@ -31,7 +32,6 @@ pub type Course {
   pub readonly legs: List<Leg>,
   pub readonly gangway: Bar?,       // The link from the last letter to the arrival gate.
   pub readonly holds: List<Point>,  // Each rung that she takes, in order.
-  pub readonly end: Point,
 }
   claim @holds.size >= 1
 
@@ -41,8 +41,8 @@ pub fn Course.new(chart: Chart, message: Message) -> Course {
   route = Route(chart, message)
   var walk = Walk { holds: [top_of(departure_gate)] }, legs = List<Leg>(), gangway: Bar? = none
   for place in route.places { legs.push(walk.climb(place)) }
-  if route.reaches_land { gangway = walk.link([top_of(arrival_gate(route.end))]) }
-  Course { legs, gangway, holds: walk.holds, end: route.end }
+  if route.reaches_land { gangway = walk.link([top_of(arrival_gate(chart.crossing))]) }
+  Course { legs, gangway, holds: walk.holds }
 }
 
 pub fn Course.reaches_land(self) -> Bool { @gangway is not none }

@@ -22,7 +22,6 @@ pub data Place {
 
 pub data Route {
   places: List<Place>,  // There's one for each letter, and none for a space.
-  end: Point,
   reaches_land: Bool,
 }
 
@@ -33,19 +32,23 @@ pub fn Route.new(chart: Chart, message: Message) -> Route {
   needed = chart.crossing.letters_needed()
   if letters.size <= needed {
     straight = Arc { start: point(0, 0), heading: 0, turn: 0 }
-    end = straight.at(F64(letters.size) * span)
-    return Route { places: straight.places(letters, 0), end, reaches_land: letters.size == needed }
+    return Route { places: straight.places(letters, 0), reaches_land: letters.size == needed }
   }
 
-  fits_an_arch = letters.size <= needed + needed / 5
+  fits_an_arch = letters.size <= needed + (needed - 1) / 5
   places = if fits_an_arch { arch(chart, letters) } else { stack(chart, letters) }
-  Route { places, end: landing(chart.crossing), reaches_land: true }
+  Route { places, reaches_land: true }
 }
 
+// However long the message is, its last letter stands on this same spot, at the water's edge.
+fn last_foot(chart: Chart) -> Point { landing(chart.crossing) - point(span / 2.0, 0) }
+
+// The first and the last letters stay put, and those between them bow out.
 fn arch(chart: Chart, letters: [Char]) -> List<Place> {
-  length = F64(letters.size) * span
-  heading = half_angle(landing(chart.crossing).x / length) * chart.open_side()
-  Arc { start: point(0, 0), heading, turn: -2.0 * heading / length }.places(letters, 0)
+  start = point(span / 2.0, 0)
+  length = F64(letters.size - 1) * span
+  heading = half_angle((last_foot(chart).x - start.x) / length) * chart.open_side()
+  Arc { start, heading, turn: -2.0 * heading / length }.places(letters, -span / 2.0)
 }
 
 // Each row reads from left to right, below the one before. The first starts at the left edge of the
@@ -73,7 +76,7 @@ fn lowest_row(chart: Chart, length: F64, stack_height: F64) -> Arc {
   slope = -min(stack_height / length, steepest_climb).asin().to_degrees()
   bow = row_bow_degrees * chart.open_side()
   arc = Arc { start: point(0, 0), heading: slope + bow, turn: -2.0 * bow / length }
-  Arc { ..arc, start: landing(chart.crossing) - arc.at(length) }
+  Arc { ..arc, start: last_foot(chart) - arc.at(length - span / 2.0) }
 }
 
 fn lead_in(row: Arc) -> List<Point> { [point(20, row.start.y), row.start] }

@@ -45,12 +45,16 @@ fn expect_readable(chart: Chart, message: Message) {
 
   last = route.places.last() else return
   expect distance(last.foot, landing(chart.crossing)).is_near(50, 0.5) == route.reaches_land
+  if route.reaches_land {
+    edge = [0.1, 0.5, 0.9].map(down => last.foot + rotated(letter_box.at(1, down), last.degrees))
+    expect edge.any(spot => chart.continent_at(spot) == chart.crossing.to)
+  }
 }
 
 test "a short message runs straight, and a space takes as much ocean as a letter" {
   route = Route(Chart(atlantic()), Message("hi u"))
   expect route.places.map(place => place.foot) == [point(50, 0), point(150, 0), point(350, 0)]
-  expect route.end == point(400, 0) and not route.reaches_land
+  expect not route.reaches_land
 }
 
 test "a few extra letters bow the route, away from Newfoundland" {
