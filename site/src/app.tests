@@ -10,6 +10,17 @@ test "each letter that's typed is built, with a link that leads to it" {
   expect tab.count(css("#ocean [data-name=link]")) == 5
 }
 
+test "a new letter rises from the sea, while the others stay up" {
+  tab = open_tab("/?message=hi")
+  risen = css("#ocean .rising[transform='translate(0 0)'] [data-name=letter]")
+  wait(1s)
+  tab.press("t")
+  wait(300ms)
+  expect tab.count(risen) == 2
+  wait(400ms)
+  expect tab.count(risen) == 3
+}
+
 test "the two continents are never the same" {
   tab = open_tab("/")
   tab.type("You are in", "Europe")

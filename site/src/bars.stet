@@ -9,47 +9,54 @@ import ./rules/course { Leg }
 import ./rules/geometry { Area, ease, point }
 import ./rules/journey { swing_time }
 
-pub view Bars() {
+// `legs` has the index of each leg to draw.
+pub view Bars(legs: [Int]) {
   live time_ashore = shores.time_ashore(card.course, card.position)
 
   <Sprites sprites={shores.gates(card.crossing)}/>
   <Sprites sprites={shores.greeter(card.crossing, @time_ashore)}/>
-  for i, leg in card.course.legs key i {
-    <Rising leg={leg}><Drawn sprite={tubing.post(leg)}/></Rising>
+  for i in legs {
+    <Rising index={i}><Drawn sprite={tubing.post(card.course.legs[i])}/></Rising>
   }
-  for i, leg in card.course.legs key i {
-    <Fitted hold={leg.last_hold}><Drawn sprite={tubing.link(leg.link)}/></Fitted>
+  for i in legs {
+    <Fitted index={i}><Drawn sprite={tubing.link(card.course.legs[i].link)}/></Fitted>
   }
   if card.course.gangway is some(gangway) {
-    <Fitted hold={gangway.first_hold}><Drawn sprite={tubing.link(gangway)}/></Fitted>
+    <Fitted index={card.course.legs.size - 1}><Drawn sprite={tubing.link(gangway)}/></Fitted>
   }
-  for i, leg in card.course.legs key i { <Letter leg={leg} index={i}/> }
+  for i in legs { <Letter leg={card.course.legs[i]} index={i}/> }
   <Sprites sprites={passenger.sprites(card.pose, Manner(card.course, card.position))}/>
 }
 
 view Letter(leg: Leg, index: Int) {
-  // This only changes while she's on this letter, so the others aren't redrawn at each frame.
-  live progress =
-    card.position.progress.clamp(leg.link.first_hold * swing_time, leg.last_hold * swing_time)
+  // This only follows her while she's on this letter, so the others cost nothing at each frame.
+  live progress = if card.hold < leg.link.first_hold {
+    0
+  } else if card.hold < leg.last_hold {
+    card.position.progress
+  } else {
+    leg.last_hold * swing_time
+  }
 
-  <Rising leg={leg}>
+  <Rising index={index}>
     <Drawn sprite={tubing.letter(leg)}/>
     <Sprites sprites={leg.strokes.map(stroke => tubing.paint(stroke, index, @progress))}/>
     <Drawn sprite={tubing.letter_rungs(leg)}/>
   </Rising>
 }
 
-// Lifts its children out of the sea, and hides what's still below the waterline.
-view Rising(leg: Leg, children: view()) {
-  live depth = (1.0 - ease(card.journey.height_of(leg.last_hold))) * (tubing.clearance + 130.0)
-  live air = Area.centred(leg.place.foot + point(0, tubing.clearance - 192.0), 240, 400)
+// Lifts its children out of the sea with this leg, and hides what's still below the waterline.
+view Rising(index: Int, children: view()) {
+  live depth = (1.0 - ease(card.heights[index])) * (tubing.clearance + 130.0)
+  live waterline = card.course.legs[index].place.foot + point(0, tubing.clearance + 8.0)
+  live air = Area.centred(@waterline - point(0, 200), 240, 400)
 
   <svg x={@air.left} y={@air.top} width={@air.width} height={@air.height} viewBox={view_box(@air)}>
-    <g transform="translate(0 {@depth})">children()</g>
+    <g class="rising" transform="translate(0 {@depth})">children()</g>
   </svg>
 }
 
 // A link appears as the letter that it's fixed to comes into place.
-view Fitted(hold: Int, children: view()) {
-  <g opacity={ease(card.journey.height_of(hold) * 4.0 - 3.0)}>children()</g>
+view Fitted(index: Int, children: view()) {
+  <g opacity={ease(card.heights[index] * 4.0 - 3.0)}>children()</g>
 }

@@ -25,6 +25,8 @@ var loop_clock = 0
 pub live phase = F64(@loop_clock) / F64(loop_time)
 
 pub live position = @journey.position
+pub live hold = @position.hold()
+pub live heights = @course.legs.map(leg => @journey.height_of(leg.last_hold))
 pub live stage = @journey.stage(@course)
 pub live pose = Pose(@course, @position)
 
@@ -64,7 +66,7 @@ pub fn toggle_pause() {
 
 pub fn toggle_hurry() { @is_hurrying = not @is_hurrying }
 
-pub fn move_to(hold: Int) { @journey.move_to(hold * swing_time) }
+pub fn move_to(rung: Int) { @journey.move_to(rung * swing_time) }
 
 // Browsers limit how often an address may change, so this waits for a pause in the typing.
 task keep_address {

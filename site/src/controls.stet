@@ -43,7 +43,7 @@ pub view Controls() {
       aria-label="Rungs crossed"
       min="0"
       max={card.course.holds.size - 1}
-      value={card.position.hold()}
+      value={card.hold}
       on.input={card.move_to(value)}
     />
     <button on.click={copy_link()}><Icon name={icons.link}/>"Copy link"</button>

@@ -20,9 +20,14 @@ pub view Insets() {
 view Demonstration(inset: Inset) {
   <svg class="picture" viewBox={view_box(inset_area)} aria-hidden="true">
     <Sprites sprites={demonstrations.sprites(inset, card.crossing, card.phase)}/>
-    if inset == :close_up {
-      shift = close_up_shift(card.course, card.position.progress)
-      <g transform="translate({coordinates(shift)}) scale({close_up_scale})"><Bars/></g>
-    }
+    if inset == :close_up { <CloseUp/> }
   </svg>
+}
+
+// All of this moves at every frame, so it leaves out the letters that are too far off to be seen.
+view CloseUp() {
+  live shift = close_up_shift(card.course, card.position.progress)
+  live legs = card.course.legs_near(card.course.holds[card.hold], 330)
+
+  <g transform="translate({coordinates(@shift)}) scale({close_up_scale})"><Bars legs={@legs}/></g>
 }

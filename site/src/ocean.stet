@@ -24,7 +24,7 @@ pub view Ocean() {
         <Sprites sprites={whale.on_chart(home, card.frame, card.phase)}/>
       }
       <Sprites sprites={signs.sprites(card.chart, card.frame, card.missing)}/>
-      <Bars/>
+      <Bars legs={List.filled_by(card.course.legs.size, i => i)}/>
     </svg>
   </Zoomable>
 }

@@ -47,6 +47,18 @@ pub fn Course.new(chart: Chart, message: Message) -> Course {
 
 pub fn Course.reaches_land(self) -> Bool { @gangway is not none }
 
+// The index of each leg that has a hold within this range.
+pub fn Course.legs_near(self, spot: Point, range: F64) -> List<Int> {
+  var near = List<Int>()
+  for i, leg in @legs {
+    if @holds[leg.link.first_hold..=leg.last_hold].any(hold => distance(hold, spot) <= range) {
+      near.push(i)
+    }
+  }
+
+  near
+}
+
 fn top_of(gate: Point) -> Point { gate - point(0, gate_height) }
 
 // The holds so far, while a course is being built.

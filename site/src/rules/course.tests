@@ -49,3 +49,5 @@ test "every letter can be climbed, after any other" {
 test "any message can be climbed on any crossing" (seed: u32) {
   expect_climbable(Course(sample_chart(seed), sample_message(seed)))
 }
+
+expect across_atlantic("hhhhh").legs_near(point(250, -48), 90) == [1, 2, 3]
