@@ -81,6 +81,8 @@ test "one letter short she keeps her coat, and with that letter someone takes it
   tab.press("e")
   wait(10s)
   expect has_hand_at(tab, 1605, -156) and not is_wearing_coat(tab)
+  expect tab.count(css("#ocean [data-name=link] path[d='M1478 0 1605 -156']")) == 1
+  expect tab.count(css("#ocean [data-name=welcome][transform*='rotate(92)']")) == 1
   tab.press("backspace")
   expect has_hand_at(tab, 1380, 0) and is_wearing_coat(tab)
 }
@@ -171,8 +173,10 @@ test "she can be paused, hurried, moved and started again" {
   wait(1725ms)
   expect rungs_crossed(tab) == 4
   tab.click("Pause")
+  whale = tab.attribute(css("#ocean [data-name=whale]"), "transform")
   wait(1s)
   expect rungs_crossed(tab) == 4
+  expect tab.attribute(css("#ocean [data-name=whale]"), "transform") == whale
 
   tab.click("Hurry, calmly")
   tab.click("Play")

@@ -1,4 +1,4 @@
-import ../rules/crossing { every_crossing }
+import ../rules/crossing { atlantic, every_crossing }
 import ../rules/message { Message }
 import ../rules/route { sample_chart, sample_message }
 
@@ -31,4 +31,10 @@ test "so it does when each word takes a row to itself" {
     expect_in_full_view(Chart(crossing), Message("{"W".repeat((width + 1) / 2)} ".repeat(20)))
     expect_in_full_view(Chart(crossing), Message("A {"W".repeat(width - 1)} ".repeat(20)))
   }
+}
+
+test "the two chosen continents stand out from the rest" {
+  chart = Chart(atlantic())
+  expect Continent.all.map(continent => colour(chart, continent))
+    == [:straw, :sand, :meadow, :sand, :sand, :sand, :paper]
 }

@@ -6,7 +6,7 @@ import ../rules/course { arrival_gate, departure_gate, gate_height }
 import ../rules/crossing { Crossing, km_per_letter }
 import ../rules/geometry { Area, Point, point }
 import ./map { colour, unit }
-import ./sprite { Label, Shape, Sprite, circle, flat, line, outlined, rectangle }
+import ./sprite { Label, Shape, Sprite, circle, flat, line, number, outlined, rectangle }
 
 // A fat red arrow, with its tip at this point. At 0 degrees it points to the right.
 pub fn arrow(tip: Point, degrees: F64, length: F64 = 60, scale: F64 = 1) -> Sprite {
@@ -56,7 +56,7 @@ fn key(crossing: Crossing, frame: Area) -> Sprite {
   one_letter = span / unit(frame)
   Sprite {
     name: "key",
-    shapes: [outlined("M0 0H266V54H0Z", :white), line("M58 34v8h{one_letter}v-8", :red, 3)],
+    shapes: [outlined("M0 0H266V54H0Z", :white), line("M58 34v8h{number(one_letter)}v-8", :red, 3)],
     labels: [
       Label {
         text: "{crossing.ocean.title}, {crossing.km.with_commas()} km",
