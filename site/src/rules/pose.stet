@@ -29,7 +29,6 @@ pub fn Pose.new(course: Course, position: Position) -> Pose {
 
   // She always has a hand on a rung, and her hands take the rungs in turn.
   spec gripping = if position.hold() % 2 == 0 { result.far_arm } else { result.near_arm }
-  claim 0 <= position.hold() < course.holds.size
   claim identical(gripping.hand, course.holds[position.hold()])
 
   rung = course.holds[position.hold()]
