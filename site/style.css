@@ -132,7 +132,7 @@ h1, p { margin: 0; }
 /* The controls */
 
 .controls { display: flex; flex-wrap: wrap; gap: 8px; align-items: center; }
-.controls input { flex: 1 1 6rem; width: auto; min-width: 0; margin-inline: 8px; }
+.controls input { flex: 1 1 3rem; width: auto; min-width: 0; margin-inline: 8px; }
 .controls button { height: 40px; border: 2px solid var(--navy); font-weight: 700; }
 .controls .icon { width: 40px; }
 .controls [aria-pressed="true"] { background: var(--navy); color: white; }
@@ -140,7 +140,7 @@ h1, p { margin: 0; }
 /* In its usual corner, a toast would cover the buttons. */
 .toasts { --toasts-inset: 1rem 1rem auto auto; }
 
-@media (max-width: 820px) {
+@media (max-width: 1040px) {
   body { padding: 6px; }
   .safety-card { padding-inline: 8px; }
   .safety-card > header { margin-inline: -8px; padding-inline: 12px; }
@@ -154,7 +154,7 @@ h1, p { margin: 0; }
 @media (max-width: 520px) {
   .safety-card > header { font-size: 0.8rem; }
   .form { gap: 6px; }
-  .form select { padding-inline: 8px 24px; background-position: right 6px center; }
+  .form select { padding-inline: 6px 24px; font-weight: 400; }
   .form .swap { width: 36px; }
   .controls input ~ button { flex: 1 1 40%; }
   .insets { grid-template-columns: 1fr 1fr; }
