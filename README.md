@@ -39,10 +39,10 @@ You can pause her, hurry her, move her with the slider, and zoom the chart.
 
 | Rule | Proved | Only tested |
 |-|-|-|
-| She always has a hand on a rung | In every pose along the course, one hand is exactly on her current hold, and her hands take turns. Whatever is typed or pressed, she never holds or reaches for one that's still rising. | Each hold is a rung on a bar, within reach of the last. One hand takes hold before the other lets go. Her arms don't stretch. The poster keeps her hand still between its frames. |
+| She always has a hand on a rung | In every pose along the course, one hand is exactly on her current hold, and her hands take turns. Whatever is typed or pressed, she never holds or reaches for one that's still rising. | Each hold is a rung on a bar, within reach of the last, and rises with its letter. One hand takes hold before the other lets go. Her arms don't stretch. The poster keeps her hand still between its frames. |
 | She arrives exactly when the message is long enough | The course has a gangway to the far shore exactly when letters × 400 km covers the distance. She counts as arrived exactly when she's on the last hold of such a course. Once the letters are up and she has raised her hand, she moves at her pace until the bars end. The count of missing letters is right. Spaces are never doubled, or at either end. | The distances. The gangway ends at the gate. On all 42 crossings, the last letter's place touches the right land, and a shorter message ends at sea. |
 | Every letter spans the same ocean | | A span is 400 km along the direct route on every chart, and letters are a span apart, on a curve too. |
-| Extra words curve the route and stay readable | Breaking into rows loses and reorders no letter, and no row is too wide. A word is only split if it fills a row by itself. | On every crossing and at every length, letters run from left to right, lean by under 30°, and don't touch. On sampled messages, they stay in the frame and clear of the corner signs. |
+| Extra words curve the route and stay readable | Breaking into rows loses and reorders no letter, and no row is too wide. | On every crossing and at every length, letters run from left to right, lean by under 30°, and don't touch. On sampled messages, they stay in the frame and clear of the corner signs. |
 | She colours each stroke | | She goes along all of every stroke, and the colour follows her. |
 
 Nothing is proved about what the page or the poster draws. Tests read back the signs, the
