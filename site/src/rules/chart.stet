@@ -2,9 +2,9 @@
 // message has to, and is flattened so that distances along it are true.
 import vectors { Vec3 }
 import ./coastlines { landmasses }
-import ./continents { Continent }
+import ./continents { Continent, enlargement }
 import ./crossing { Crossing, earth_radius_km, globe_point, km_per_letter, on_globe }
-import ./geometry { Point, point }
+import ./geometry { Point, distance, point }
 
 // How much of the chart one letter takes, on every crossing.
 pub const span = 100.0
@@ -17,6 +17,11 @@ const inland = 40.0
 // Land that's all further than this from the middle, in radians, is out of sight. Drawing it could
 // flood the chart, since the very back of the globe is stretched right round the edge.
 const horizon = 1.6
+
+// Land that's enlarged fills this much of the chart round its port. What lies beyond is squeezed to
+// make way, out to the rim. That's less than the shortest crossing, so the other port never moves.
+const lens_middle = 330.0
+const lens_rim = 1000.0
 
 // A route starts at (0, 0), and one that's long enough ends here.
 pub fn landing(crossing: Crossing) -> Point { point(F64(crossing.letters_needed()) * span, 0) }
@@ -76,20 +81,46 @@ fn Land.has(self, spot: Point) -> Bool {
   is_inside
 }
 
-// This is the azimuthal equidistant projection, centred on the middle of the crossing.
-type Projection { middle: Vec3<F64>, right: Vec3<F64>, up: Vec3<F64>, centre: Point }
+// This is the azimuthal equidistant projection, centred on the middle of the crossing, with a lens
+// over each port.
+type Projection {
+  middle: Vec3<F64>,
+  right: Vec3<F64>,
+  up: Vec3<F64>,
+  centre: Point,
+  departure: Lens,
+  arrival: Lens,
+}
 
 fn Projection.new(crossing: Crossing) -> Projection {
   (from, to) = (on_globe(crossing.departure), on_globe(crossing.arrival))
   (middle, right) = ((from + to).normalize_or_zero(), (to - from).normalize_or_zero())
   half_width = middle.dot(to).acos() * units_per_radian
   centre = landing(crossing) - point(inland + half_width, 0)
-  Projection { middle, right, up: middle.cross(right), centre }
+  Projection {
+    middle,
+    right,
+    up: middle.cross(right),
+    centre,
+    departure: Lens { port: centre - point(half_width, 0), power: enlargement(crossing.departure) },
+    arrival: Lens { port: centre + point(half_width, 0), power: enlargement(crossing.arrival) },
+  }
 }
 
 fn Projection.radians_to(self, place: Vec3<F64>) -> F64 { @middle.dot(place).clamp(-1, 1).acos() }
 
 fn Projection.flatten(self, place: Vec3<F64>) -> Point {
   bearing = point(place.dot(@right), -place.dot(@up)).normalize_or_zero()
-  @centre + bearing * @radians_to(place) * units_per_radian
+  @arrival.show(@departure.show(@centre + bearing * @radians_to(place) * units_per_radian))
+}
+
+type Lens { port: Point, power: F64 }
+
+fn Lens.show(self, spot: Point) -> Point {
+  (range, enlarged) = (distance(@port, spot), lens_middle / @power)
+  if range >= lens_rim { return spot }
+  if range <= enlarged { return @port + (spot - @port) * @power }
+
+  squeezed = lens_middle + (lens_rim - lens_middle) * (range - enlarged) / (lens_rim - enlarged)
+  @port + (spot - @port) * (squeezed / range)
 }

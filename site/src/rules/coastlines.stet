@@ -58,7 +58,7 @@ const south_america = """
 const europe = """
   -9.4,38.7 -8.7,41 -9.1,43.2 -1.7,43.4 -1.2,46 -4.7,48.4 -1.5,48.9 1.5,50.3 5,53 8.7,53.8 8.3,56.8
   10.5,57.6 10.3,54.3 14,54 20.5,54.8 21.5,57.3 24.2,57.3 23.6,59.2 30,60 22,60.2 21.3,62.8 25.3,65
-  22.5,65.8 17.4,62 18.8,59.7 16,56.2 13,55.5 10.7,59.3 7.5,58 5.4,59 5,62 11,64.8 14.5,68 18.9,69.7
+  22.5,65.8 17.4,62 18.8,59.7 16,56.2 13,55.5 10.7,59.3 7.5,57.8 4.4,58.6 5,62 11,64.8 14.5,68 18.9,69.7
   26,71.1 31,70 41,67.3 39,66 33.5,66.5 37,64 44,66.4 54,68.6 66,69 60,64 59,55 57,51 51.5,47
   47,45 49,41.5 41.5,42 37.5,45 33.7,44.5 31,46.6 28,43.3 29,41.1 23.3,40.4 24,38 22.3,36.5 19.4,40.4
   19.4,41.9 13.3,45.7 12.3,44.5 15,42 18.4,40.1 16.8,40.3 17.1,39 15.8,38 15.6,40 11,42.5 9,44.4
@@ -66,7 +66,7 @@ const europe = """
   | -5.5,50.1 -3.2,51.3 -5.2,51.8 -3,54 -5,54.8 -6,56.7 -5,58.6 -3,58.6 -3.8,57.7 -1.8,57.5 -2.6,56.1
   0.2,53.2 1.7,52.7 1.1,51
   | -10,51.6 -9.2,53 -10,54.2 -7.4,55.3 -5.7,54.5 -6.4,52.2
-  | -22,64 -24,65.6 -22.5,66.4 -20.5,65.8 -16,66.5 -13.5,65 -18.7,63.4
+  | -22,64 -25,65.6 -25,67 -21,67 -19.5,66.2 -16,66.5 -13.5,65 -18.7,63.4
   | 12.5,38 15.4,38.1 15,36.7
   | 8.3,40.9 9.3,42.9 9.7,39.2 8.5,39
   | 11,79.6 26,80.2 17,76.6
@@ -120,6 +120,6 @@ const oceania = """
 const antarctica = """
   -180,-78 -158,-77.5 -146,-75.8 -126.1,-73.1 -104,-74.8 -101,-72 -80,-73 -69,-71 -66,-66.5 -57,-63.3
   -62,-68 -61,-74.5 -48,-77.7 -36,-78 -26.5,-75.5 -11,-71.2 0,-70.2 12,-70 27,-70 34,-68.6 39,-69.7
-  53,-65.9 62.9,-67.6 69.5,-67.8 73,-69.8 83,-66.8 102,-65.6 120,-66.8 135,-66 153,-68.5 170.3,-71.4
-  163,-75.5 167,-77.6
+  53,-65.9 62.9,-67.6 69.5,-67.8 73,-69.8 78,-68.6 86,-67 102,-65.6 120,-66.8 135,-66 153,-68.5
+  170.3,-71.4 163,-75.5 167,-77.6
   """

@@ -20,7 +20,9 @@ pub table Shore | title: Str       | longitude: F64 | latitude: F64 {
   choshi        | "Choshi"         | 140.8          | 35.7
   dakar         | "Dakar"          | -17.5          | 14.7
   dar_es_salaam | "Dar es Salaam"  | 39.3           | -6.8
+  davis         | "Davis"          | 78.0           | -68.6
   durban        | "Durban"         | 31.0           | -29.9
+  exmouth       | "Exmouth"        | 114.1          | -21.9
   fortaleza     | "Fortaleza"      | -38.5          | -3.7
   gqeberha      | "Gqeberha"       | 25.6           | -34.0
   halley        | "Halley"         | -26.5          | -75.5
@@ -45,6 +47,16 @@ pub table Shore | title: Str       | longitude: F64 | latitude: F64 {
   tarfaya       | "Tarfaya"        | -12.9          | 27.9
   tromso        | "Tromsø"         | 18.9           | 69.7
   valparaiso    | "Valparaíso"     | -71.6          | -33.0
+}
+
+// How much a port's own charts enlarge the land round it, to make room for a gate and a greeter.
+pub table enlargement(shore: Shore) -> F64 {
+  :chennai or :pevek => 1.5
+  :apia or :lisbon   => 2.0
+  :choshi or :iwaki  => 2.5
+  :maloy             => 3.0
+  :reykjavik         => 3.7
+  else               => 1.0
 }
 
 pub table Ocean | title: Str {
@@ -75,8 +87,8 @@ pub table sea_lane(one: Continent, other: Continent) -> (Shore, Shore, Ocean)? {
   :africa        | :asia          => (:dar_es_salaam, :mumbai, :indian)
   :africa        | :oceania       => (:durban, :perth, :indian)
   :africa        | :antarctica    => (:gqeberha, :mawson, :southern)
-  :asia          | :oceania       => (:chennai, :perth, :indian)
+  :asia          | :oceania       => (:chennai, :exmouth, :indian)
   :asia          | :antarctica    => (:karachi, :mawson, :indian)
-  :oceania       | :antarctica    => (:perth, :mawson, :southern)
+  :oceania       | :antarctica    => (:perth, :davis, :southern)
   _              | _              => none
 }
