@@ -1,8 +1,9 @@
 // Reads pictures back from their paths, so that a test can judge what's really drawn.
 import ../rules/chart { Chart }
 import ../rules/continents { Continent }
-import ../rules/geometry { Area, Point, point }
+import ../rules/geometry { Area, Point, distance, point }
 import ./map
+import ./sprite { Shape }
 
 pub fn numbers(text: Str) -> List<F64> {
   text.words().list().map(word => word.to_float() else panic("this is a list of numbers"))
@@ -44,4 +45,58 @@ pub fn Coast.has(self, spot: Point) -> Bool {
   }
 
   turns != 0
+}
+
+// Only the pieces between these heights, which are enough to judge any spot well within them.
+pub fn Coast.between(self, top: F64, bottom: F64) -> Coast {
+  Coast { edges: @edges.filter(((a, b)) => max(a.y, b.y) >= top and min(a.y, b.y) <= bottom) }
+}
+
+// Whether any of this line, at the width that it's drawn, is over the land.
+pub fn Coast.is_touched_by(self, tube: Shape) -> Bool {
+  for points in lines_of(tube.path) {
+    if @has(points[0]) { return true }
+
+    bounds = grown(Area.around(points), tube.width / 2.0)
+    for (a, b) in @edges {
+      if not overlap(bounds, Area.around([a, b])) { continue }
+      for i in 1..points.size {
+        if gap(a, b, points[i - 1], points[i]) <= tube.width / 2.0 { return true }
+      }
+    }
+  }
+
+  false
+}
+
+// How near the line from a to b comes to the one from c to d.
+fn gap(a: Point, b: Point, c: Point, d: Point) -> F64 {
+  if are_on_either_side(a, b, c, d) and are_on_either_side(c, d, a, b) { return 0.0 }
+  min(
+    min(distance_to(a, c, d), distance_to(b, c, d)),
+    min(distance_to(c, a, b), distance_to(d, a, b)),
+  )
+}
+
+fn are_on_either_side(one: Point, other: Point, from: Point, to: Point) -> Bool {
+  (to - from).cross(one - from) * (to - from).cross(other - from) < 0.0
+}
+
+pub fn distance_to(spot: Point, from: Point, to: Point) -> F64 {
+  if from == to { return distance(spot, from) }
+  distance(
+    spot,
+    from.mix(to, ((spot - from).dot(to - from) / (to - from).dot(to - from)).clamp(0, 1)),
+  )
+}
+
+pub fn grown(area: Area, margin: F64) -> Area {
+  Area.centred(area.at(0.5, 0.5), area.width + 2.0 * margin, area.height + 2.0 * margin)
+}
+
+pub fn overlap(a: Area, b: Area) -> Bool {
+  a.left <= b.left + b.width
+    and b.left <= a.left + a.width
+    and a.top <= b.top + b.height
+    and b.top <= a.top + a.height
 }

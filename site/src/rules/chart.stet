@@ -11,8 +11,12 @@ pub const span = 100.0
 
 const units_per_radian = earth_radius_km * span / F64(km_per_letter)
 
-// The landing is this far inland, so the last letter touches land and the one before it doesn't.
+// The landing is this far inland from the port.
 const inland = 40.0
+
+// The quay is this far short of the landing. That's under even the thinnest last letter, and clear
+// of the widest letter before it.
+const quay_setback = 80.0
 
 // Land that's all further than this from the middle, in radians, is out of sight. Drawing it could
 // flood the chart, since the very back of the globe is stretched right round the edge.
@@ -40,14 +44,28 @@ pub fn Chart.new(crossing: Crossing) -> Chart {
   for landmass in landmasses {
     coast = landmass.coast.map(((longitude, latitude)) => globe_point(longitude, latitude))
     if coast.any(place => projection.radians_to(place) < horizon) {
-      lands.push(Land {
-        continent: landmass.continent,
-        coast: coast.map(place => projection.flatten(place)),
-      })
+      var outline = coast.map(place => projection.flatten(place))
+      if landmass.coast.find((crossing.arrival.longitude, crossing.arrival.latitude))
+          is some(port) {
+        outline = with_quay(outline, port, landing(crossing).x - quay_setback)
+      }
+
+      lands.push(Land { continent: landmass.continent, coast: outline })
     }
   }
 
   Chart { crossing, lands, north: projection.right.z.atan2(projection.up.z).to_degrees() }
+}
+
+// A slanting coast would miss one letter's tubing and meet another's too soon. So the port becomes
+// a quay, which is square to the route and as tall as a letter. A coast runs clockwise, and so up
+// it.
+fn with_quay(coast: [Point], port: Int, x: F64) -> List<Point> {
+  rest = (coast[port + 1..] + coast[..port]).filter(spot => distance(spot, point(x, -50)) >= span)
+
+  // Where the coast goes on toward the sea, it has to pass over the letter before.
+  top = if rest[0].x < x { -130.0 } else { -90.0 }
+  [point(x, 20), point(x, top)] + rest
 }
 
 // Returns none for a spot that's at sea.

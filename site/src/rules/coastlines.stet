@@ -69,7 +69,7 @@ const europe = """
   | -22,64 -25,65.6 -25,67 -21,67 -19.5,66.2 -16,66.5 -13.5,65 -18.7,63.4
   | 12.5,38 15.4,38.1 15,36.7
   | 8.3,40.9 9.3,42.9 9.7,39.2 8.5,39
-  | 11,79.6 26,80.2 17,76.6
+  | 14,79.6 26,80.2 17,76.6
   | 52,71.6 56,75.2 68,76.9 58,74 57,70.6
   """
 

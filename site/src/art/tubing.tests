@@ -1,0 +1,80 @@
+import ../rules/alphabet { every_letter }
+import ../rules/chart { Chart }
+import ../rules/course { Course }
+import ../rules/crossing { Crossing, every_crossing }
+import ../rules/message { Message }
+import ../rules/route { sample_chart, sample_message }
+import ./tracing { Coast }
+
+fn far_coast(chart: Chart) -> Coast { Coast(chart, chart.crossing.to).between(-150, 50) }
+
+fn touches(coast: Coast, leg: Leg) -> Bool { coast.is_touched_by(letter(leg).shapes[0]) }
+
+fn ends_ashore(chart: Chart, coast: Coast, typed: Str) -> Bool {
+  Course(chart, Message(typed)).legs.last() is some(leg) and touches(coast, leg)
+}
+
+fn describe(crossing: Crossing, typed: Str) -> Text {
+  "{crossing.from.name} to {crossing.to.name}: {typed}"
+}
+
+test "at exactly the length needed, any last letter's tubing touches the far land" {
+  set_time_limit(120s)
+  var at_sea = List<Text>()
+  for crossing in every_crossing() {
+    chart = Chart(crossing)
+    coast = far_coast(chart)
+    for last in every_letter.chars {
+      typed = "{".".repeat(crossing.letters_needed() - 1)}{last}"
+      if not ends_ashore(chart, coast, typed) { at_sea.push(describe(crossing, typed)) }
+    }
+  }
+
+  expect at_sea == []
+}
+
+// These have the least tubing, at the bottom and at the top, where a lean moves it furthest.
+test "so does a closing full stop or apostrophe, at every greater length" {
+  set_time_limit(120s)
+  var at_sea = List<Text>()
+  for crossing in every_crossing() {
+    chart = Chart(crossing)
+    coast = far_coast(chart)
+    for before in crossing.letters_needed()..80 {
+      for typed in [".", "'"].map(last => ".".repeat(before) + last) {
+        if not ends_ashore(chart, coast, typed) { at_sea.push(describe(crossing, typed)) }
+      }
+    }
+  }
+
+  expect at_sea == []
+}
+
+test "no letter of a shorter message touches the far land, wherever it stands" {
+  set_time_limit(120s)
+  var ashore = List<Text>()
+  for crossing in every_crossing() {
+    chart = Chart(crossing)
+    coast = far_coast(chart)
+    for repeated in every_letter.chars {
+      typed = "{repeated}".repeat(crossing.letters_needed() - 1)
+      if Course(chart, Message(typed)).legs.any(leg => touches(coast, leg)) {
+        ashore.push(describe(crossing, typed))
+      }
+    }
+  }
+
+  expect ashore == []
+}
+
+test "any words end on the far land exactly when there are enough of them" (seed: u32) {
+  (chart, message) = (sample_chart(seed), sample_message(seed))
+  expect ends_ashore(chart, far_coast(chart), message.text())
+    == (message.letters.size * 400 >= chart.crossing.km)
+}
+
+test "MISS U MUM stops short of Africa, and a full stop gets there" {
+  chart = Chart(Crossing(:europe, :africa))
+  expect not ends_ashore(chart, far_coast(chart), "MISS U MUM")
+  expect ends_ashore(chart, far_coast(chart), "MISS U MUM.")
+}
