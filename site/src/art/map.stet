@@ -4,8 +4,16 @@ import ../rules/continents { Continent }
 import ../rules/course { Course, arrival_gate }
 import ../rules/geometry { Area, Line, point }
 import ./sprite { Ink, Shape, Sprite, coordinates, flat, line, polygon, rectangle }
+import ./tubing
 
 pub const aspect = 5.0 / 3.0
+
+// The room that's kept for the name boards and the key, in thousandths of the frame's width.
+const sign_rooms: List<Area> = [
+  Area { left: 0, top: 0, width: 190, height: 66 },
+  Area { left: 810, top: 0, width: 190, height: 66 },
+  Area { left: 0, top: 512, width: 280, height: 88 },
+]
 
 // The part of the chart that's shown: both shores and all of the bars, with room to hang below.
 pub fn framing(chart: Chart, course: Course) -> Area {
@@ -14,7 +22,34 @@ pub fn framing(chart: Chart, course: Course) -> Area {
   // The arrows by the gates have to clear the signs in the corners.
   bounds = Area.around(course.holds + [gate - point(0, 400), gate + point(0, 170)])
   width = max(bounds.width * 1.12 + 260.0, (bounds.height * 1.15 + 300.0) * aspect)
-  Area.centred(bounds.at(0.5, 0.5) + point(30, 70), width, width / aspect)
+  centre = bounds.at(0.5, 0.5) + point(30, 70)
+
+  // Zooming out draws everything toward the middle, and so away from the signs.
+  taken = room_taken(course)
+  var frame = Area.centred(centre, width, width / aspect)
+  while hides_a_sign(taken, frame) {
+    frame = Area.centred(centre, frame.width * 1.02, frame.height * 1.02)
+  }
+
+  frame
+}
+
+// Where she swings below each hold, and where each post meets the sea.
+fn room_taken(course: Course) -> List<Area> {
+  course.holds.map(hold => Area.centred(hold + point(0, 80), 160, 190))
+    + course.legs.map(leg => Area.centred(tubing.post_ends(leg).1, 40, 16))
+}
+
+fn hides_a_sign(taken: [Area], frame: Area) -> Bool {
+  scale = unit(frame)
+  sign_rooms.any(room => {
+    sign = Area.centred(
+      frame.at(0, 0) + room.at(0.5, 0.5) * scale,
+      room.width * scale,
+      room.height * scale,
+    )
+    taken.any(area => area.overlaps(sign))
+  })
 }
 
 // Lines and lettering are sized in thousandths of the frame, so they look the same at any scale.

@@ -1,9 +1,9 @@
 // Reads pictures back from their paths, so that a test can judge what's really drawn.
 import ../rules/chart { Chart }
 import ../rules/continents { Continent }
-import ../rules/geometry { Area, Point, distance, point }
+import ../rules/geometry { Area, Point, distance, point, rotated }
 import ./map
-import ./sprite { Shape }
+import ./sprite { Shape, Sprite }
 
 pub fn numbers(text: Str) -> List<F64> {
   text.words().list().map(word => word.to_float() else panic("this is a list of numbers"))
@@ -11,10 +11,7 @@ pub fn numbers(text: Str) -> List<F64> {
 
 // The points of each part of a path that has only straight lines.
 pub fn lines_of(path: Str) -> List<List<Point>> {
-  path.replace("Z", "").split('M').list()[1..].map(part => {
-    values = numbers(part)
-    List.filled_by(values.size / 2, i => point(values[2 * i], values[2 * i + 1]))
-  })
+  path.replace("Z", "").split('M').list()[1..].map(part => paired(numbers(part)))
 }
 
 // Each straight piece of a continent's coasts, islands included.
@@ -59,7 +56,7 @@ pub fn Coast.is_touched_by(self, tube: Shape) -> Bool {
 
     bounds = grown(Area.around(points), tube.width / 2.0)
     for (a, b) in @edges {
-      if not overlap(bounds, Area.around([a, b])) { continue }
+      if not bounds.overlaps(Area.around([a, b])) { continue }
       for i in 1..points.size {
         if gap(a, b, points[i - 1], points[i]) <= tube.width / 2.0 { return true }
       }
@@ -94,9 +91,44 @@ pub fn grown(area: Area, margin: F64) -> Area {
   Area.centred(area.at(0.5, 0.5), area.width + 2.0 * margin, area.height + 2.0 * margin)
 }
 
-pub fn overlap(a: Area, b: Area) -> Bool {
-  a.left <= b.left + b.width
-    and b.left <= a.left + a.width
-    and a.top <= b.top + b.height
-    and b.top <= a.top + a.height
+// A box round each of a sprite's shapes, as they're placed on the chart.
+pub fn boxes(sprite: Sprite) -> List<Area> {
+  sprite.shapes.map(shape => {
+    spots =
+      outer_points(shape.path).map(spot => sprite.at + rotated(spot * sprite.scale, sprite.degrees))
+    grown(Area.around(spots), shape.width * sprite.scale / 2.0)
+  })
+}
+
+const commands = ascii_set_where(c => c is 'A'..='Z' | 'a'..='z')
+
+// Points that a path stays among. A curve never passes its control points.
+fn outer_points(path: Str) -> List<Point> {
+  var points = List<Point>(), at = 0
+  while at < path.size {
+    end = at + 1 + (path[at + 1..].find_in(commands) else (path.size - at - 1))
+    (values, here) = (numbers(path[at + 1..end]), points.last() else point(0, 0))
+    match path[at] {
+      'M' | 'L' | 'Q' | 'C' => points.append(paired(values))
+      'H' => points.push(point(values[0], here.y))
+      'V' => points.push(point(here.x, values[0]))
+      'h' => points.push(here + point(values[0], 0))
+      'v' => points.push(here + point(0, values[0]))
+      'A' => {
+        // Every arc on the card is half of an ellipse.
+        (radii, to) = (point(values[0], values[1]), point(values[5], values[6]))
+        points.extend([here.mix(to, 0.5) - radii, here.mix(to, 0.5) + radii, to])
+      }
+      'Z' => {}
+      else => panic("this path has a command that can't be traced")
+    }
+
+    at = end
+  }
+
+  points
+}
+
+fn paired(values: [F64]) -> List<Point> {
+  List.filled_by(values.size / 2, i => point(values[2 * i], values[2 * i + 1]))
 }

@@ -1,6 +1,6 @@
 // The letters and the links between them.
 import ../rules/course { Bar, Leg, rungs }
-import ../rules/geometry { point }
+import ../rules/geometry { Point, point }
 import ../rules/journey { part_crossed }
 import ./sprite { Ink, Shape, Sprite, ellipse, line, polyline }
 
@@ -37,10 +37,14 @@ pub fn link(bar: Bar) -> Sprite {
 
 // The post that holds a letter up, from the rung where she gets on.
 pub fn post(leg: Leg) -> Sprite {
-  top = leg.link.line.at(leg.link.line.length())
-  foot = point(top.x, leg.place.foot.y + clearance)
+  (top, foot) = post_ends(leg)
   shapes = [line(ellipse(foot.x, foot.y, 17, 5), :white, 3), line(polyline([top, foot]), :deep, 6)]
   Sprite { name: "post", shapes, opacity: 0.55 }
+}
+
+pub fn post_ends(leg: Leg) -> (Point, Point) {
+  top = leg.link.line.at(leg.link.line.length())
+  (top, point(top.x, leg.place.foot.y + clearance))
 }
 
 fn rungs_path(bar: Bar, half_length: F64) -> Text {

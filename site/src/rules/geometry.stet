@@ -112,3 +112,8 @@ pub fn Area.at(self, across: F64, down: F64) -> Point {
 pub fn Area.has(self, spot: Point) -> Bool {
   @left <= spot.x <= @left + @width and @top <= spot.y <= @top + @height
 }
+
+pub fn Area.overlaps(self, other: Area) -> Bool {
+  max(@left, other.left) <= min(@left + @width, other.left + other.width)
+    and max(@top, other.top) <= min(@top + @height, other.top + other.height)
+}

@@ -15,3 +15,9 @@ test "rounding swaps a corner for a quarter circle" {
 }
 
 expect Area.around(elbow) == Area.centred(point(15, 20), 30, 40)
+
+test "two areas overlap only if they do both across and down" {
+  square = Area.centred(point(0, 0), 10, 10)
+  (x, y) = (each(-7.0, -5.0, 0.0, 5.0, 7.0), each(-7.0, -5.0, 0.0, 5.0, 7.0))
+  expect square.overlaps(Area.centred(point(x, y), 2, 2)) == (x.abs() < 6.0 and y.abs() < 6.0)
+}
