@@ -18,8 +18,7 @@ pub fn progress(crossing: Crossing, missing: Int, stage: Stage) -> Text {
 pub fn apologies(reading: Reading) -> List<Text> {
   var lines = List<Text>()
   if not reading.left_out.is_empty() {
-    left_out = reading.left_out.map(letter => "{letter}").join(" ")
-    lines.push("We regret that no tubing is carried for: {left_out}")
+    lines.push("We regret that no tubing is carried for: {reading.left_out.join(" ")}")
   }
 
   if reading.is_cut_short {

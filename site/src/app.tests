@@ -146,6 +146,13 @@ test "the card says what it has had to leave out" {
   expect tab.count(css("#ocean [data-name=letter]")) == 80
 }
 
+test "what's left out is named as it was typed, and the rest says the same" {
+  tab = open_tab("/?message=")
+  tab.paste("Your message", "안녕 it´s ½ way")
+  expect announced(tab)[1..] == ["We regret that no tubing is carried for: 안 녕 ½"]
+  expect tab.name_of(css("#ocean")) == "Monkey bars that read: IT'S WAY"
+}
+
 test "a message that's too short gets the life vest, and one that's long enough gets the coat" {
   tab = open_tab("/")
   tab.set_frame_rate(4)

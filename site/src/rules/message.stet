@@ -1,12 +1,13 @@
 // Turns what was typed into the letters that will be built.
-import unicode
 import ./alphabet { has_tubing }
+import ./spelling { Spelling, spell }
 
 // That's nearly twice what the widest ocean needs. Any more, and the letters would be too small.
 pub const longest = 80
 
 pub type Message { pub readonly letters: List<Char> }
   claim @letters.size <= longest
+  claim every letter in @letters { letter == ' ' or has_tubing(letter) }
   // A space is always between two letters, so nobody can cross an ocean on the space bar.
   claim is_well_spaced(@letters)
 
@@ -16,21 +17,29 @@ spec fn is_well_spaced(letters: [Char]) -> Bool {
   }
 }
 
-pub data Reading {
-  message: Message,
-  left_out: List<Char>,  // Each character that there's no tubing for, once.
-  is_cut_short: Bool,
-}
+pub spec fn without_spaces(letters: [Char]) -> [Char] { letters.filter(letter => letter != ' ') }
 
-pub fn read_typing(typed: Str) -> Reading {
-  var letters = List<Char>(), left_out = List<Char>(), is_new_word = false
-  for letter in plain_capitals(typed).chars {
+pub data Reading { message: Message, left_out: List<Text>, is_cut_short: Bool }
+
+pub fn read_typing(typed: Str) -> Reading { within_allowance(spell(typed)) }
+
+fn within_allowance(spelling: Spelling) -> Reading {
+  // No letter is added or moved. One is lost only from the end of a full message, and with notice.
+  spec asked = without_spaces(spelling.letters)
+  spec built = without_spaces(result.message.letters)
+  claim built.size <= asked.size and built == asked[..built.size]
+  claim result.is_cut_short == (built.size < asked.size)
+  claim if result.is_cut_short { result.message.letters.size >= 79 }
+  claim result.left_out == spelling.left_out
+
+  left_out = spelling.left_out
+  var letters = List<Char>(), is_new_word = false
+  for at, letter in spelling.letters {
+    invariant without_spaces(letters) == without_spaces(spelling.letters[..at])
     invariant is_well_spaced(letters) and not (is_new_word and letters.is_empty())
 
     if letter == ' ' {
       is_new_word = not letters.is_empty()
-    } else if not has_tubing(letter) {
-      if not left_out.has(letter) { left_out.push(letter) }
     } else if letters.size + (if is_new_word { 2 } else { 1 }) > longest {
       return Reading { message: Message { letters }, left_out, is_cut_short: true }
     } else {
@@ -46,29 +55,3 @@ pub fn read_typing(typed: Str) -> Reading {
 pub fn Message.new(typed: Str) -> Message { read_typing(typed).message }
 
 pub fn Message.text(self) -> Text { @letters.map(letter => "{letter}").join("") }
-
-fn plain_capitals(typed: Str) -> Text {
-  var plain = ""
-  for letter in unicode.upper(unicode.nfkd(typed)).chars {
-    is_accent = unicode.mark_category(letter) is not none
-    if is_accent or unicode.is_default_ignorable(letter) { continue }
-    if stand_in(letter) is some(other) { plain.add(other) } else { plain.push_char(letter) }
-  }
-
-  plain
-}
-
-table stand_in(letter: Char) -> Str? {
-  '\t' or '\n' or '\r' => " "
-  '‘' or '’'           => "'"
-  '“' or '”'           => "\""
-  '–' or '—'           => "-"
-  '❤' or '♡'           => "♥"
-  'Æ'                  => "AE"
-  'Œ'                  => "OE"
-  'Þ'                  => "TH"
-  'Ð' or 'Đ'           => "D"
-  'Ł'                  => "L"
-  'Ø'                  => "O"
-  else                 => none
-}

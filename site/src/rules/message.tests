@@ -5,7 +5,7 @@ expect Message("Grüße, Søren… it’s me ❤️").text() == "GRUSSE, SOREN..
 test "what can't be built is named once, and leaves no gap" {
   reading = read_typing("a 🐋 b 🐋 %")
   expect reading.message.text() == "A B"
-  expect reading.left_out == ['🐋', '%']
+  expect reading.left_out == ["🐋", "%"]
 }
 
 test "a message is cut at 80 letters, and never after a space" {

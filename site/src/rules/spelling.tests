@@ -1,0 +1,67 @@
+import ./alphabet { every_letter }
+import ./message { read_typing }
+
+fn built_and_named(typed: Str) -> (Text, Text) {
+  reading = read_typing(typed)
+  (reading.message.text(), reading.left_out.join(" "))
+}
+
+test built_and_named {
+  "it´s"                            => ("IT'S", "")
+  "½"                               => ("", "½")
+  "1½ hours"                        => ("1 HOURS", "½")
+  "10²"                             => ("10", "²")
+  "20º or 68℉"                      => ("20 OR 68", "º ℉")
+  "안녕"                            => ("", "안 녕")
+  "да, да"                          => (",", "д а")
+  "が"                              => ("", "が")
+  "a ≠ b"                           => ("A B", "≠")
+  "na¨ive"                          => ("NAIVE", "¨")
+  "hi 🇳🇿 👩‍👩‍👧 👋🏽"                     => ("HI", "🇳🇿 👩‍👩‍👧 👋🏽")
+  "a \u{301}b"                      => ("A B", "\u{301}")
+  "cafe\u{301}\u{a0}au\u{2028}lait" => ("CAFE AU LAIT", "")
+  "soft\u{ad}ly"                    => ("SOFTLY", "")
+  "ﬁne Ｈ𝐢 ２"                      => ("FINE HI 2", "")
+  "æœþðđłø “–—” ‘♡"                 => (`AEOETHDDLO "--" '♥`, "")
+}
+
+test "every character is built, or is named as it was typed, unless it's blank" {
+  set_time_limit(120s)
+  for code in 0..=0x10ffff {
+    character = Char.of(code) else continue
+    spelling = spell("{character}")
+    letters = spelling.letters.filter(letter => letter != ' ')
+    if unicode.trim("{character}").is_empty() or unicode.is_default_ignorable(character) {
+      expect letters.is_empty() and spelling.left_out.is_empty()
+    } else if letters.is_empty() {
+      expect spelling.left_out == ["{character}"]
+    } else {
+      // It doesn't split a word, or make up a number.
+      expect spelling.left_out.is_empty() and spelling.letters == letters + [' ']
+      expect letters.filter_map(unicode.digit_value) == [character].filter_map(unicode.digit_value)
+    }
+  }
+}
+
+expect built_and_named(every_letter.lower_ascii()) == (every_letter, "")
+
+table Key  | typed: Str | built: Str {
+  letter   | "a"        | "A"
+  digit    | "7"        | "7"
+  space    | " "        | " "
+  accented | "e\u{301}" | "E"
+  double   | "ß"        | "SS"
+  acute    | "´"        | "'"
+  half     | "½"        | ""
+  syllable | "안"       | ""
+  flag     | "🇳🇿"       | ""
+}
+
+type Keys = List<Key> where it.size <= 40
+
+test "a character's neighbours make no difference to it" (keys: Keys) {
+  built = keys.map(key => key.built).join("").words().list().join(" ")
+  named = Set.of(keys.filter(key => key.built.is_empty()))
+  expect built_and_named(keys.map(key => key.typed).join(""))
+    == (built, named.map(key => key.typed).join(" "))
+}
