@@ -3,11 +3,14 @@ import ./alphabet
 import ./chart { Chart, landing }
 import ./crossing { Crossing }
 import ./geometry { Line, Point, distance, point, rotated }
-import ./message { Message }
+import ./message { Message, without_spaces }
 import ./route { Place, Route }
 
 // No swing is longer than this.
 pub const reach = 50.0
+
+// A hold this near to a rung is on it, and differs only by rounding.
+const rounding = 0.01
 
 // There's a gate on each shore, whose top rung she can hold with her feet on the ground.
 pub const gate_height = 156.0
@@ -34,9 +37,34 @@ pub type Course {
   pub readonly holds: List<Point>,  // Each rung that she takes, in order.
 }
   claim @holds.size >= 1
+  // Each letter has holds of its own, which begin where those of the one before end. So she can't
+  // get to the last hold without going by every letter in turn.
+  claim are_in_turn(@legs, @holds.size)
+
+spec fn are_in_turn(legs: [Leg], holds: Int) -> Bool {
+  every i in 0..legs.size {
+    legs[i].link.first_hold == hold_after(legs, i)
+      and 0 <= legs[i].link.first_hold < legs[i].last_hold < holds
+  }
+}
+
+// The hold that she's on once she has crossed this many letters.
+pub spec fn hold_after(legs: [Leg], count: Int) -> Int {
+  if count == 0 { 0 } else { legs[count - 1].last_hold }
+}
 
 pub fn Course.new(chart: Chart, message: Message) -> Course {
   claim result.reaches_land() == (message.letters.size * 400 >= chart.crossing.km)
+  claim result.legs.map(leg => leg.place.letter) == without_spaces(message.letters)
+
+  // The holds begin at one gate, and end at the other or else with the last letter.
+  spec last = result.holds.size - 1
+  claim identical(result.holds[0], top_of(departure_gate))
+  claim if result.reaches_land() {
+    identical(result.holds[last], top_of(arrival_gate(chart.crossing)))
+  } else {
+    last == hold_after(result.legs, result.legs.size)
+  }
 
   route = Route(chart, message)
   var walk = Walk { holds: [top_of(departure_gate)] }, legs = List<Leg>(), gangway: Bar? = none
@@ -68,6 +96,12 @@ fn Walk.here(self) -> Point { @holds[@holds.size - 1] }
 
 // She gets on and off a letter near its foot, so that the links can't be taken for strokes.
 fn Walk.climb(edit self, place: Place) -> Leg {
+  claim identical(result.place, place)
+    and result.strokes.size == alphabet.strokes(place.letter).size
+  claim result.link.first_hold == (old @holds).size - 1
+  claim result.link.first_hold < result.last_hold and result.last_hold == @holds.size - 1
+  claim identical(@holds[0], (old @holds)[0])
+
   lines = alphabet.strokes(place.letter)
     .map(line => Line { points: line.points.map(spot => placed(spot, place)) })
   spots = lines.flat_map(rungs).map(rung => rung.at)
@@ -89,20 +123,41 @@ fn nearest(spots: [Point], target: Point) -> Point {
   spots.min_by(spot => distance(spot, target)) else panic("every letter has rungs")
 }
 
-fn Walk.link(edit self, corners: [Point]) -> Bar { @follow(Line.rounded([@here()] + corners, 45)) }
+fn Walk.link(edit self, corners: [Point]) -> Bar {
+  require not corners.is_empty()
+
+  claim @has_gone_on(old self, result, corners[corners.size - 1])
+
+  @follow(Line.rounded([@here()] + corners, 45))
+}
 
 fn Walk.follow(edit self, line: Line) -> Bar {
+  claim @has_gone_on(old self, result, line.points[line.points.size - 1])
+
   bar = Bar { line, stops: stops(line), first_hold: @holds.size - 1 }
-  for stop in bar.stops[1..] { @holds.push(line.at(stop)) }
+  for stop in bar.stops[1..bar.stops.size - 1] { @holds.push(line.at(stop)) }
+
+  // Measuring along to the last stop could miss the line's end by a rounding error.
+  @holds.push(line.points[line.points.size - 1])
   bar
+}
+
+// The bar has taken her from where she was to this point, by at least one swing.
+spec fn Walk.has_gone_on(self, before: Walk, bar: Bar, end: Point) -> Bool {
+  bar.first_hold == before.holds.size - 1
+    and @holds.size > before.holds.size
+    and identical(@holds[0], before.holds[0])
+    and identical(@holds[@holds.size - 1], end)
 }
 
 // Goes to the goal by these rungs, in as few swings as there can be.
 fn Walk.clamber(edit self, spots: [Point], goal: Point) {
   // Each ring has the rungs that are one more swing from the goal, out to the one that she's on.
   var rings: List<List<Point>> = [[goal]], unseen = spots.filter(spot => spot != goal)
-  while distance(nearest(rings[rings.size - 1], @here()), @here()) > 0.01 {
-    ring = unseen.filter(spot => distance(nearest(rings[rings.size - 1], spot), spot) <= reach)
+  while distance(nearest(rings[rings.size - 1], @here()), @here()) > rounding {
+    ring = unseen.filter(
+      spot => distance(nearest(rings[rings.size - 1], spot), spot) <= reach - rounding
+    )
     unseen.retain(spot => not ring.has(spot))
     rings.push(ring)
   }

@@ -51,3 +51,7 @@ test "any message can be climbed on any crossing" (seed: u32) {
 }
 
 expect across_atlantic("hhhhh").legs_near(point(250, -48), 90) == [1, 2, 3]
+
+test "rounding doesn't stretch a swing between rungs that are exactly a reach apart" {
+  expect_climbable(Course(sample_chart(17), sample_message(17)))
+}

@@ -38,6 +38,8 @@ pub data Line { points: List<Point> } where points.size >= 2
 pub fn Line.rounded(corners: [Point], radius: F64) -> Line {
   require corners.size >= 2
 
+  claim identical(result.points[result.points.size - 1], corners[corners.size - 1])
+
   var points: List<Point> = [corners[0]]
   for i in 1..corners.size - 1 {
     from = short_of(corners[i], corners[i - 1], radius)

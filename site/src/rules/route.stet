@@ -2,7 +2,7 @@
 // ocean has to take a longer way: first an arch, and then rows that are joined by switchbacks.
 import ./chart { Chart, landing, span }
 import ./geometry { Point, direction, point }
-import ./message { Message }
+import ./message { Message, without_spaces }
 import ./rows { balanced_rows }
 
 const row_spacing = 210.0
@@ -25,8 +25,14 @@ pub data Route {
   reaches_land: Bool,
 }
 
+// The places have each of these letters once, in order.
+spec fn spells(places: [Place], letters: [Char]) -> Bool {
+  places.map(place => place.letter) == without_spaces(letters)
+}
+
 pub fn Route.new(chart: Chart, message: Message) -> Route {
   claim result.reaches_land == (message.letters.size * 400 >= chart.crossing.km)
+  claim spells(result.places, message.letters)
 
   letters = message.letters
   needed = chart.crossing.letters_needed()
@@ -54,12 +60,16 @@ fn arch(chart: Chart, letters: [Char]) -> List<Place> {
 // Each row reads from left to right, below the one before. The first starts at the left edge of the
 // ocean, and the last ends at the landing.
 fn stack(chart: Chart, letters: [Char]) -> List<Place> {
+  claim spells(result, letters)
+
   width = chart.crossing.letters_needed() - 1
   rows = balanced_rows(letters, width)
   lowest = lowest_row(chart, F64(width) * span, F64(rows.size - 1) * row_spacing)
 
   var places = List<Place>(), last_end = 0.0
   for i, row in rows {
+    invariant spells(places, letters[..if i < rows.size { rows[i].start } else { letters.size }])
+
     arc = lowest.raised(F64(rows.size - 1 - i) * row_spacing)
     start = F64(width - (row.end - row.start)) * span * F64(i) / F64(rows.size - 1)
     var in_row = arc.places(letters[row.start..row.end], start)
@@ -100,8 +110,12 @@ fn Arc.at(self, along: F64) -> Point {
 fn Arc.raised(self, height: F64) -> Arc { Arc { ..self, start: @start - point(0, height) } }
 
 fn Arc.places(self, letters: [Char], start: F64) -> List<Place> {
+  claim spells(result, letters)
+
   var places = List<Place>()
   for i, letter in letters {
+    invariant spells(places, letters[..i])
+
     if letter == ' ' { continue }
     along = start + (F64(i) + 0.5) * span
     places.push(Place { letter, foot: @at(along), degrees: (@heading + @turn * along) * lean })
