@@ -2,33 +2,29 @@
 import ./address
 import ./art/map
 import ./art/sprite { loop_time, still_time }
-import ./rules/chart { Chart }
-import ./rules/course { Course }
 import ./rules/crossing { Crossing }
-import ./rules/journey { Journey, swing_time }
-import ./rules/message { read_typing }
-import ./rules/pose { Pose }
+import ./rules/journey { swing_time }
+import ./rules/trip { Trip }
 
-pub var crossing = address.crossing()
-pub var typed = address.typed()
+var trip = Trip(address.crossing(), address.typed())
 
-pub live reading = read_typing(@typed)
-pub live chart = Chart(@crossing)
-pub live course = Course(@chart, @reading.message)
+pub live typed = @trip.typed
+pub live reading = @trip.reading
+pub live chart = @trip.chart
+pub live crossing = @chart.crossing
+pub live course = @trip.course
 pub live frame = map.framing(@chart, @course)
 pub live missing = @crossing.letters_missing(@reading.message.letters.size)
-
-pub var journey = Journey(@course)
 
 // The whale and the demonstrations go round a short loop, whatever she's doing.
 var loop_clock = 0
 pub live phase = F64(@loop_clock) / F64(loop_time)
 
-pub live position = @journey.position
+pub live position = @trip.journey.position
 pub live hold = @position.hold()
-pub live heights = @course.legs.map(leg => @journey.height_of(leg.last_hold))
-pub live stage = @journey.stage(@course)
-pub live pose = Pose(@course, @position)
+pub live heights = @trip.heights()
+pub live stage = @trip.stage()
+pub live pose = @trip.pose()
 
 pub var is_paused = false
 pub var is_hurrying = false
@@ -40,23 +36,23 @@ var shows_ending = false
 
 pub fn write(text: Str) {
   before = @course
-  @typed = text
-  if @course != before { embark(@journey.rebuilt(before, @course)) }
+  @trip.write(text)
+  if @course != before { embark() }
 }
 
 pub fn choose(chosen: Crossing) {
-  @crossing = chosen
-  embark(Journey(@course))
+  @trip = Trip(chosen, @typed)
+  embark()
 }
 
-fn embark(take next: Journey) {
-  @journey = next
-  if @shows_ending { @journey.finish() }
+fn embark() {
+  if @shows_ending { @trip.finish() }
 }
 
 pub fn start_again() {
   if @is_paused { toggle_pause() }
-  embark(Journey(@course))
+  @trip.start_again()
+  embark()
 }
 
 pub fn toggle_pause() {
@@ -66,7 +62,7 @@ pub fn toggle_pause() {
 
 pub fn toggle_hurry() { @is_hurrying = not @is_hurrying }
 
-pub fn move_to(rung: Int) { @journey.move_to(rung * swing_time) }
+pub fn move_to(rung: Int) { @trip.move_to(rung * swing_time) }
 
 // Browsers limit how often an address may change, so this waits for a pause in the typing.
 task keep_address {
@@ -83,7 +79,7 @@ task respect_reduced_motion {
   @is_paused = true
   @shows_ending = true
   @loop_clock = still_time
-  @journey.finish()
+  @trip.finish()
 }
 
 task keep_time {
@@ -94,7 +90,7 @@ task keep_time {
     // A hidden tab gets no frames, and she shouldn't leap ahead when it comes back.
     elapsed = u16((now.round() - last_frame.round()).to_int_clamped(0, 250))
     last_frame = now
-    @journey.advance(elapsed, @pace)
+    @trip.advance(elapsed, @pace)
     if not @is_paused { @loop_clock = (@loop_clock + elapsed) % loop_time }
   }
 }

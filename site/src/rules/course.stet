@@ -87,7 +87,7 @@ pub fn Course.legs_near(self, spot: Point, range: F64) -> List<Int> {
   near
 }
 
-fn top_of(gate: Point) -> Point { gate - point(0, gate_height) }
+pub fn top_of(gate: Point) -> Point { gate - point(0, gate_height) }
 
 // The holds so far, while a course is being built.
 type Walk { holds: List<Point> } where holds.size >= 1

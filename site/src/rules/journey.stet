@@ -1,5 +1,5 @@
 // How far she has got, and which rungs have come up out of the sea. Times are in milliseconds.
-import ./course { Bar, Course }
+import ./course { Bar, Course, hold_after }
 
 pub const swing_time = 250
 pub const rise_time = 600
@@ -43,9 +43,18 @@ pub type Journey {
     if (i - 1) * swing_time < @position.progress { @risen_at[i] <= @clock }
   }
 
+// Each hold rises with its letter, which is drawn at the height of its last hold.
+pub spec fn Journey.is_along(self, course: Course) -> Bool {
+  @risen_at.size == course.holds.size and every i in 0..course.legs.size {
+    every hold in hold_after(course.legs, i) + 1..=course.legs[i].last_hold {
+      @risen_at[hold] == @risen_at[course.legs[i].last_hold]
+    }
+  }
+}
+
 // She's at the departure gate, and all of the letters are about to rise.
 pub fn Journey.new(course: Course) -> Journey {
-  claim result.risen_at.size == course.holds.size and result.position.progress == 0
+  claim result.is_along(course) and result.position.progress == 0
 
   position = Position { progress: 0, rested: settle_time }
   Journey { position, clock: 0, risen_at: timetable(course, []) }
@@ -54,14 +63,22 @@ pub fn Journey.new(course: Course) -> Journey {
 // The message has changed. The letters before the change stay up, and she stays where she is if
 // she's on one of those. Otherwise she's put back on the last of them.
 pub fn Journey.rebuilt(self, before: Course, after: Course) -> Journey {
-  require @risen_at.size == before.holds.size
+  proved require @is_along(before)
 
-  claim result.risen_at.size == after.holds.size
+  claim result.is_along(after)
+  claim is_carried_over(@position.progress, before, result.position.progress, after)
+
+  // An edit never takes her over a letter that's new.
+  claim result.position.progress <= time_to_cross(after, shared_letters(before, after))
 
   kept = shared_letters(before, after)
   risen_at = timetable(after, before.legs[..kept].map(leg => @risen_at[leg.last_hold] - @clock))
   var journey = Journey { position: Position { progress: 0 }, clock: 0, risen_at }
-  journey.move_to(carried_over(@position.progress, before, after, kept))
+  (progress, letters) = carried_over(@position.progress, before, after)
+  proof reached_letters_are_up(self, before)
+  proof holds_are_up(journey, after, letters)
+  journey.move_to(progress)
+  prove journey.position.progress == progress
   if journey.position.progress % swing_time == 0 {
     journey.position.rested = min(@position.rested, settle_time)
   }
@@ -69,7 +86,34 @@ pub fn Journey.rebuilt(self, before: Course, after: Course) -> Journey {
   journey
 }
 
+// Where an edit leaves her: at the gate if she hadn't set out, or as far from her letter's end as
+// she was if that letter is kept, or else at the end of the last one that is.
+pub spec fn is_carried_over(was: Int, before: Course, now: Int, after: Course) -> Bool {
+  kept = shared_letters(before, after)
+  if was == 0 { return now == 0 }
+  if was > time_to_cross(before, kept) { return now == time_to_cross(after, kept) }
+
+  any i in 0..kept {
+    to_go = time_to_cross(before, i + 1) - was
+    time_to_cross(before, i) < was
+      and to_go >= 0
+      and now == max(time_to_cross(after, i + 1) - to_go, time_to_cross(after, i))
+  }
+}
+
+// Her progress once she has crossed this many letters.
+pub spec fn time_to_cross(course: Course, letters: Int) -> Int {
+  hold_after(course.legs, letters) * swing_time
+}
+
+// How many letters there are before the first that differs.
 fn shared_letters(before: Course, after: Course) -> Size {
+  claim result <= before.legs.size and result <= after.legs.size
+  claim every i in 0..result { before.legs[i].place.letter == after.legs[i].place.letter }
+  claim if result < before.legs.size and result < after.legs.size {
+    before.legs[result].place.letter != after.legs[result].place.letter
+  }
+
   most = min(before.legs.size, after.legs.size)
   for i in 0..most {
     if before.legs[i].place.letter != after.legs[i].place.letter { return i }
@@ -79,29 +123,60 @@ fn shared_letters(before: Course, after: Course) -> Size {
 }
 
 // A link can change its length when the route bends, so her place is counted from her letter's end.
-fn carried_over(progress: Int, before: Course, after: Course, kept: Size) -> Int {
+// This also returns how many letters she has reached.
+fn carried_over(progress: Int, before: Course, after: Course) -> (Int, Size) {
+  require progress >= 0
+
+  claim is_carried_over(progress, before, result.0, after)
+  claim result.1 <= shared_letters(before, after)
+    and 0 <= result.0 <= time_to_cross(after, result.1)
+  claim every i in 0..result.1 { time_to_cross(before, i) < progress }
+
+  if progress == 0 { return (0, 0) }
+
+  kept = shared_letters(before, after)
   var start = 0
   for i in 0..kept {
+    invariant start == time_to_cross(after, i) and progress > time_to_cross(before, i)
+
     end = after.legs[i].last_hold * swing_time
     to_go = before.legs[i].last_hold * swing_time - progress
-    if to_go >= 0 { return max(end - to_go, start) }
+    if to_go >= 0 { return (max(end - to_go, start), i + 1) }
     start = end
   }
 
-  start
+  (start, kept)
 }
 
 // When each hold will be in place, given the times of the letters that have already begun to rise.
 fn timetable(course: Course, begun: [Int]) -> List<Int> {
   claim result.size == course.holds.size and result[0] == 0
+  claim every i in 0..course.legs.size {
+    every hold in hold_after(course.legs, i) + 1..=course.legs[i].last_hold {
+      result[hold] == rise_of(i, begun)
+    }
+  }
 
   var times: List<Int> = [0], leg = 0
   for hold in 1..course.holds.size {
+    invariant times.size == hold and 0 <= leg and (leg == 0 or leg < course.legs.size)
+    invariant every i in 0..leg { course.legs[i].last_hold < hold }
+    invariant if leg + 1 < course.legs.size { hold <= course.legs[leg].last_hold + 1 }
+    invariant every i in 0..min(leg + 1, course.legs.size) {
+      every done in hold_after(course.legs, i) + 1..min(course.legs[i].last_hold + 1, hold) {
+        times[done] == rise_of(i, begun)
+      }
+    }
+
     if leg + 1 < course.legs.size and hold > course.legs[leg].last_hold { leg += 1 }
-    times.push(begun.get(leg) else (rise_time + (leg - begun.size) * rise_stagger))
+    times.push(rise_of(leg, begun))
   }
 
   times
+}
+
+fn rise_of(leg: Int, begun: [Int]) -> Int {
+  begun.get(leg) else (rise_time + (leg - begun.size) * rise_stagger)
 }
 
 // Puts her as near to this progress as the rungs that are up allow.
@@ -110,6 +185,9 @@ pub fn Journey.move_to(edit self, progress: Int) {
   claim @position.progress <= max(progress, 0)
   claim if progress >= old @position.progress { @position.progress >= old @position.progress }
   claim if @is_built() { @position.progress == min(max(progress, 0), @end()) }
+  claim if @position.progress < min(progress, @end()) {
+    @position.progress % swing_time == 0 and @risen_at[@position.hold() + 1] > @clock
+  }
 
   in_place = @risen_at.find_where(time => time > @clock) else @risen_at.size
   @position = Position { progress: min(max(progress, 0), (in_place - 1) * swing_time) }
@@ -138,6 +216,9 @@ pub fn Journey.advance(edit self, elapsed: u16, pace: u8) {
 
 // Skips to long after the end, for someone who'd rather not see things move.
 pub fn Journey.finish(edit self) {
+  claim @risen_at == old @risen_at
+  claim @position.progress == @end() and @is_built()
+
   @clock = max(@clock, @risen_at.max() else 0)
   @move_to(@end())
   @position.rested = 60_000
@@ -172,4 +253,27 @@ fn Journey.is_at_end(self) -> Bool { @position.progress == @end() }
 
 spec fn Journey.is_built(self) -> Bool {
   every time in @risen_at { time <= @clock }
+}
+
+pub proof fn reached_letters_are_up(journey: Journey, course: Course) {
+  require journey.is_along(course)
+
+  claim every i in 0..course.legs.size {
+    if time_to_cross(course, i) < journey.position.progress {
+      journey.risen_at[hold_after(course.legs, i) + 1] <= journey.clock
+        and journey.risen_at[course.legs[i].last_hold] <= journey.clock
+    }
+  }
+}
+
+// If the first letters are up, so is every hold as far as the end of them.
+proof fn holds_are_up(journey: Journey, course: Course, letters: Int) {
+  require journey.is_along(course), 0 <= letters <= course.legs.size
+  require every i in 0..letters { journey.risen_at[course.legs[i].last_hold] <= journey.clock }
+
+  claim every hold in 0..=hold_after(course.legs, letters) {
+    journey.risen_at[hold] <= journey.clock
+  }
+
+  if letters > 0 { holds_are_up(journey, course, letters - 1) }
 }

@@ -50,6 +50,10 @@ pub fn Pose.new(course: Course, position: Position) -> Pose {
   }
 }
 
+pub spec fn Pose.has_hand_at(self, spot: Point) -> Bool {
+  identical(@near_arm.hand, spot) or identical(@far_arm.hand, spot)
+}
+
 // For a demonstration, she hangs still from one rung, or stands with her shoulder at the origin.
 pub fn Pose.resting(rung: Point) -> Pose {
   shoulder = rung + resting_shoulder
