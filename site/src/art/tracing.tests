@@ -132,3 +132,6 @@ fn outer_points(path: Str) -> List<Point> {
 fn paired(values: [F64]) -> List<Point> {
   List.filled_by(values.size / 2, i => point(values[2 * i], values[2 * i + 1]))
 }
+
+// The middle of each rung in a path of them, which is where she holds it.
+pub fn rung_middles(path: Str) -> List<Point> { lines_of(path).map(ends => ends[0].mix(ends[1], 0.5)) }

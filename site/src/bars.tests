@@ -1,0 +1,100 @@
+import test_tabs { css, open_tab, wait, BrowserTab }
+import ./art/tracing { numbers, rung_middles }
+import ./rules/geometry { Point, distance }
+
+with test_tabs
+
+const main_picture = "#ocean"
+const close_up = "#close_up > svg > g:last-child"
+
+fn attribute(tab: BrowserTab, selector: Str, name: Str) -> Text {
+  tab.attribute(css(selector), name) else panic("the element has this attribute")
+}
+
+fn shift(tab: BrowserTab, selector: Str) -> Point {
+  values = numbers(attribute(tab, selector, "transform").cut(')').0.replace("translate(", ""))
+  point(values[0], values[1])
+}
+
+// A letter is drawn through a window, which mustn't move or scale it.
+fn is_plain_window(tab: BrowserTab, selector: Str) -> Bool {
+  shown = numbers(attribute(tab, selector, "viewBox"))
+  place =
+    numbers(["x", "y", "width", "height"].map(name => attribute(tab, selector, name)).join(" "))
+  [0, 1, 2, 3].all(i => shown[i].is_near(place[i], 0.1))
+}
+
+// The rungs that are in place on the page: those of a letter that's up, or a link that's solid.
+fn rungs_in(tab: BrowserTab, picture: Str) -> List<Point> {
+  var rungs: List<Point> = [point(-105, -156)]  // This is the departure gate's.
+  for i in 1..=tab.count(css("{picture} > *")) {
+    part = "{picture} > :nth-child({i})"
+    (letter, link) = ("{part} [data-name=rungs]", "{part}[opacity='1'] > [data-name=link]")
+    for sprite in [letter, link].filter(selector => tab.count(css(selector)) == 1) {
+      if sprite == letter {
+        expect is_plain_window(tab, part)
+        if shift(tab, "{part} > .rising") != point(0, 0) { continue }
+      }
+
+      offset = shift(tab, sprite)
+      rungs.append(
+        rung_middles(attribute(tab, "{sprite} > :last-child", "d")).map(at => at + offset)
+      )
+    }
+  }
+
+  rungs
+}
+
+fn has_grip(tab: BrowserTab, picture: Str) -> Bool {
+  hands = [1, 2].map(i => shift(tab, "{picture} > [data-name=hand]:nth-last-child({i})"))
+  rungs_in(tab, picture).any(rung => hands.any(hand => distance(hand, rung) < 0.2))
+}
+
+// This looks at once, and again while a new letter is still rising.
+fn expect_grip(tab: BrowserTab) {
+  for _ in 0..2 {
+    expect has_grip(tab, main_picture)
+    expect has_grip(tab, close_up)
+    wait(400ms)
+  }
+}
+
+test "her hand stays on a drawn rung as the route bends, stacks and straightens" {
+  set_time_limit(120s)
+  tab = open_tab("/?from=europe&to=africa&message=miss u mum")
+  tab.set_frame_rate(10)
+  expect_grip(tab)
+
+  // She starts on the first link, or on a letter that will change rows.
+  tab.type("Rungs crossed", each("2", "70"))
+
+  // These reach land, make an arch, and then make two rows and three.
+  for more in [",", " i", " do", " so much"] {
+    tab.paste("Your message", more)
+    expect_grip(tab)
+  }
+
+  for count in [8, 3, 6, 7] {
+    for _ in 0..count { tab.press_in("Your message", "backspace") }
+    expect_grip(tab)
+  }
+
+  expect tab.value("Your message") == ""
+}
+
+test "so it does on the gangway, and when the crossing changes under her" {
+  set_time_limit(120s)
+  tab = open_tab("/?from=europe&to=africa&message=miss u mum!")
+  tab.set_frame_rate(10)
+  wait(2s)
+  last = attribute(tab, "input[type=range]", "max").to_int() else panic("a slider has an end")
+  tab.type("Rungs crossed", "{last - 3}")
+  expect_grip(tab)
+  tab.type("They are in", "Antarctica")
+  expect_grip(tab)
+  tab.click("Swap continents")
+  expect_grip(tab)
+  tab.click("Start again")
+  expect_grip(tab)
+}
