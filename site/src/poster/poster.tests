@@ -1,6 +1,8 @@
+import html
 import ../art/sprite { coordinates }
+import ../rules/alphabet { every_letter }
 import ../rules/course { across_atlantic }
-import ../rules/crossing { atlantic }
+import ../rules/crossing { atlantic, every_crossing }
 
 // Every value that an attribute has in this markup.
 fn attributes(text: Str, name: Str) -> List<Str> {
@@ -54,4 +56,67 @@ test "the poster says whether the message was long enough" {
   expect enough.contains("<title>In the Event of Ocean: TEA &amp; BISCUITS, YES?</title>")
   expect enough.contains(">15 letters required. 20 supplied. You are expected.<")
   expect enough.contains("your coat") and not enough.contains("life vest")
+}
+
+// All that a poster may hold. None of it can run a script or load a file.
+table allowed_attributes(name: Str) -> Str? {
+  "svg"              => "xmlns viewbox x y width height style font-family font-weight stroke-linecap stroke-linejoin"
+  "title"            => ""
+  "g"                => "id data-name opacity transform"
+  "path"             => "d fill stroke stroke-width pathlength stroke-dasharray stroke-dashoffset"
+  "text"             => "x y font-size fill text-anchor"
+  "use"              => "href"
+  "animate"          => "attributename values keytimes dur repeatcount"
+  "animatetransform" => "attributename type values keytimes dur repeatcount"
+  else               => none
+}
+
+fn expect_plain_picture(text: Str) {
+  var open = List<Text>()
+  for token in html.tokens(text) {
+    match token {
+      :start(tag) => {
+        expect_harmless(tag)
+        if tag.name.starts_with("animate") { expect_playable(tag) }
+        open.push(tag.name)
+      }
+      :end(name) => expect open.pop() == name
+      :text(words) => expect words.is_blank() or open.last() == "text" or open.last() == "title"
+      :comment(_) => panic("a poster has no comments, declarations or instructions")
+    }
+  }
+
+  expect text.starts_with("<svg ") and open.is_empty()
+}
+
+fn expect_harmless(tag: html.Tag) {
+  allowed = allowed_attributes(tag.name) else panic("a poster has only the listed elements")
+  for (name, value) in tag.attributes {
+    expect allowed.words().list().has(name)
+    expect not value.contains("url(") and not value.contains("NaN")
+    if name == "href" { expect value == "#bars" }
+    if name == "attributename" {
+      expect value is "transform" | "opacity" | "d" | "stroke" | "stroke-dashoffset"
+    }
+  }
+}
+
+// A browser silently drops an animation whose times don't fit its values.
+fn expect_playable(tag: html.Tag) {
+  times = (tag.get("keytimes") else "").split(';').list().filter_map(time => time.to_float())
+  expect times.size == (tag.get("values") else "").split(';').list().size
+  expect times.first() == 0.0 and times.last() == 1.0
+  for i in 1..times.size { expect times[i - 1] < times[i] }
+}
+
+test "every crossing's poster is a plain picture, with no script" {
+  set_time_limit(120s)
+  for crossing in every_crossing() {
+    expect_plain_picture(markup(crossing, Message(`"><script>&lt;alert('x')`)))
+  }
+}
+
+test "so is one with every letter in it" {
+  set_time_limit(120s)
+  expect_plain_picture(markup(atlantic(), Message(every_letter)))
 }

@@ -1,0 +1,49 @@
+#!/usr/bin/env node
+// Saves posters from the built site, and plays each saved file in Chromium.
+import assert from "node:assert/strict";
+import { pathToFileURL } from "node:url";
+import { withTab } from "./support/chromium.mjs";
+import { watchPoster } from "./support/watching.mjs";
+
+// The gate that she's holding is 0 for the near one, 1 for the far one, and -1 for neither.
+const waiting = { gate: 0, hasCoat: true, hasVest: false };
+const dangling = { gate: -1, hasCoat: true, hasVest: true };
+const arrived = { gate: 1, hasCoat: false, hasVest: false };
+
+const cards = [
+  ["north_america", "europe", "", waiting],
+  ["asia", "south_america", "hi", dangling],
+  ["europe", "africa", "miss u mum", dangling], // One letter short.
+  ["europe", "africa", "miss u mum!", arrived],
+  ["oceania", "antarctica", `"tea" & cake?`, arrived], // An arch.
+  ["asia", "europe", "i will be a little late, i fear", arrived], // Rows.
+];
+
+async function pressSave() {
+  const find = () =>
+    [...document.querySelectorAll("button")].find((each) => each.textContent === "Save poster");
+  while (!find()) await new Promise(requestAnimationFrame);
+  find().click();
+}
+
+await withTab(process.env.SITE, async (tab) => {
+  for (const [from, to, message, ending] of cards) {
+    console.log(`${from} to ${to}: ${message}`);
+    await tab.visit(`/?from=${from}&to=${to}&message=${encodeURIComponent(message)}`);
+    const [file] = await Promise.all([tab.nextDownload(), tab.run(pressSave)]);
+    await tab.visit(pathToFileURL(file));
+    assert.equal(await tab.run(() => document.querySelectorAll("parsererror").length), 0);
+    assert.equal(await tab.run(() => document.scripts.length), 0);
+
+    const seen = await tab.run(watchPoster);
+    const strokes = seen.start.paint;
+    assert.ok(seen.playsUnasked);
+    assert.deepEqual(seen.lettingGo, [], "she has no hand on a rung");
+    assert.deepEqual(seen.strayPaint, [], "a stroke is coloured out of her reach");
+    assert.equal(seen.paintings > 0, message !== "");
+    assert.deepEqual(seen.start, { ...waiting, paint: strokes.map(() => 0) });
+    assert.deepEqual(seen.end, { ...ending, paint: strokes.map(() => 1) });
+    assert.ok(seen.loopDrift < 0.05, `a later loop is ${seen.loopDrift} off the first`);
+    assert.ok(seen.stillDrift < 0.05, `the still picture is ${seen.stillDrift} off its frame`);
+  }
+});

@@ -1,0 +1,117 @@
+// Serves the built site, and drives Chromium over its DevTools pipe.
+import { spawn } from "node:child_process";
+import { EventEmitter, once } from "node:events";
+import { existsSync, mkdtempSync, readFile } from "node:fs";
+import { rm } from "node:fs/promises";
+import { createServer } from "node:http";
+import { tmpdir } from "node:os";
+import { delimiter, extname, join } from "node:path";
+
+const timeLimit = 240_000;
+const contentTypes = { ".html": "text/html", ".js": "text/javascript", ".css": "text/css" };
+
+function findChromium() {
+  const onPath = process.env.PATH.split(delimiter).flatMap((folder) =>
+    ["chromium", "chromium-browser", "google-chrome"].map((name) => join(folder, name)),
+  );
+  const found = process.env.CHROME_PATH || onPath.find(existsSync);
+  if (!found) throw new Error("Chromium isn't on PATH, and CHROME_PATH isn't set.");
+  return found;
+}
+
+async function serve(site) {
+  const server = createServer((request, response) => {
+    const path = new URL(request.url, "http://127.0.0.1").pathname.replace(/\/$/, "/index.html");
+    readFile(join(site, path), (error, body) => {
+      const type = contentTypes[extname(path)] ?? "application/octet-stream";
+      response.writeHead(error ? 404 : 200, { "content-type": type }).end(body);
+    });
+  });
+  await once(server.listen(0, "127.0.0.1"), "listening");
+  return server;
+}
+
+// `heard` emits each event by its name, and each reply by its request's number.
+function connect(browser) {
+  const heard = new EventEmitter();
+  let unread = "", lastId = 0;
+  browser.stdio[4].setEncoding("utf8").on("data", (text) => {
+    const messages = (unread + text).split("\0");
+    unread = messages.pop();
+    for (const message of messages.map((each) => JSON.parse(each))) {
+      heard.emit(message.method ?? `${message.id}`, message);
+    }
+  });
+
+  async function send(method, params = {}, sessionId) {
+    const id = ++lastId;
+    browser.stdio[3].write(JSON.stringify({ id, method, params, sessionId }) + "\0");
+    const [reply] = await once(heard, `${id}`);
+    if (reply.error) throw new Error(`${method}: ${reply.error.message}`);
+    return reply.result;
+  }
+
+  return { send, heard };
+}
+
+async function openTab({ send, heard }, origin, downloadPath) {
+  const { targetId } = await send("Target.createTarget", { url: "about:blank" });
+  const { sessionId } = await send("Target.attachToTarget", { targetId, flatten: true });
+  await send("Page.enable", {}, sessionId);
+  const saving = { behavior: "allow", downloadPath, eventsEnabled: true };
+  await send("Browser.setDownloadBehavior", saving);
+
+  return {
+    async visit(address) {
+      const loaded = once(heard, "Page.loadEventFired");
+      await send("Page.navigate", { url: new URL(address, origin).href }, sessionId);
+      await loaded;
+    },
+
+    // Runs a function in the page, where it can use only its arguments and the page's own names.
+    async run(code, ...values) {
+      const expression = `(${code})(...${JSON.stringify(values)})`;
+      const options = { expression, awaitPromise: true, returnByValue: true, userGesture: true };
+      const { result, exceptionDetails } = await send("Runtime.evaluate", options, sessionId);
+      if (exceptionDetails) throw new Error(exceptionDetails.exception.description);
+      return result.value;
+    },
+
+    // The path of the next file that the page saves.
+    async nextDownload() {
+      const saved = new Promise((resolve) => {
+        heard.removeAllListeners("Browser.downloadProgress");
+        heard.on("Browser.downloadProgress", ({ params }) => {
+          if (params.state === "completed") resolve();
+        });
+      });
+      const [{ params }] = await once(heard, "Browser.downloadWillBegin");
+      await saved;
+      return join(downloadPath, params.suggestedFilename);
+    },
+  };
+}
+
+export async function withTab(site, steps) {
+  const program = findChromium();
+  const folder = mkdtempSync(join(tmpdir(), "ocean-"));
+  const server = await serve(site);
+
+  // Chromium's sandbox won't start as root, and this opens nothing but our own files.
+  const flags = ["--headless", "--no-sandbox", "--remote-debugging-pipe"];
+  const profile = `--user-data-dir=${folder}`;
+  const stdio = ["ignore", "ignore", "ignore", "pipe", "pipe"];
+  const browser = spawn(program, [...flags, profile], { stdio, timeout: timeLimit });
+  const connection = connect(browser);
+  const closed = once(browser, "close");
+  const stopped = closed.then(() => Promise.reject(new Error("Chromium stopped or timed out.")));
+  try {
+    const origin = `http://127.0.0.1:${server.address().port}`;
+    await Promise.race([openTab(connection, origin, join(folder, "saved")).then(steps), stopped]);
+  } finally {
+    connection.send("Browser.close");
+    await closed;
+    server.close();
+    await rm(folder, { recursive: true, force: true, maxRetries: 10 });
+  }
+}
