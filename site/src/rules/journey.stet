@@ -251,7 +251,7 @@ fn Journey.end(self) -> Int { (@risen_at.size - 1) * swing_time }
 
 fn Journey.is_at_end(self) -> Bool { @position.progress == @end() }
 
-spec fn Journey.is_built(self) -> Bool {
+pub spec fn Journey.is_built(self) -> Bool {
   every time in @risen_at { time <= @clock }
 }
 

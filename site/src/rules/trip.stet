@@ -55,20 +55,39 @@ pub fn Trip.write(edit self, typed: Str) {
 }
 
 pub fn Trip.start_again(edit self) {
-  claim @journey.position.progress == 0
+  claim @has_bars_of(old self) and @journey.position.progress == 0
 
   @journey = Journey(@course)
 }
 
-pub fn Trip.advance(edit self, elapsed: u16, pace: u8) { @journey.advance(elapsed, pace) }
+pub fn Trip.advance(edit self, elapsed: u16, pace: u8) {
+  claim @has_bars_of(old self) and @journey.clock == old @journey.clock + elapsed
+  claim if @journey.is_built() and old @journey.position.rested == 0 {
+    @journey.position.progress
+      == min(old @journey.position.progress + elapsed * pace, duration(@course))
+  }
 
-pub fn Trip.move_to(edit self, progress: Int) { @journey.move_to(progress) }
+  @journey.advance(elapsed, pace)
+}
+
+pub fn Trip.move_to(edit self, progress: Int) {
+  claim @has_bars_of(old self)
+  claim if @journey.is_built() {
+    @journey.position.progress == min(max(progress, 0), duration(@course))
+  }
+
+  @journey.move_to(progress)
+}
 
 pub fn Trip.finish(edit self) {
-  claim @journey.position.progress == duration(@course)
+  claim @has_bars_of(old self) and @journey.position.progress == duration(@course)
   claim (@stage() == :arrived) == (old self).is_long_enough()
 
   @journey.finish()
+}
+
+spec fn Trip.has_bars_of(self, other: Trip) -> Bool {
+  @typed == other.typed and identical(@chart, other.chart) and identical(@course, other.course)
 }
 
 spec fn Trip.is_long_enough(self) -> Bool {
