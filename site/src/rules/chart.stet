@@ -40,13 +40,13 @@ pub data Chart {
 
 pub fn Chart.new(crossing: Crossing) -> Chart {
   projection = Projection(crossing)
+  arrival = (crossing.arrival.longitude, crossing.arrival.latitude)
   var lands = List<Land>()
   for landmass in landmasses {
     coast = landmass.coast.map(((longitude, latitude)) => globe_point(longitude, latitude))
     if coast.any(place => projection.radians_to(place) < horizon) {
       var outline = coast.map(place => projection.flatten(place))
-      if landmass.coast.find((crossing.arrival.longitude, crossing.arrival.latitude))
-          is some(port) {
+      if landmass.coast.find(arrival) is some(port) {
         outline = with_quay(outline, port, landing(crossing).x - quay_setback)
       }
 
@@ -58,8 +58,7 @@ pub fn Chart.new(crossing: Crossing) -> Chart {
 }
 
 // A slanting coast would miss one letter's tubing and meet another's too soon. So the port becomes
-// a quay, which is square to the route and as tall as a letter. A coast runs clockwise, and so up
-// it.
+// a quay, which is square to the route and as tall as a letter. Clockwise, the coast runs up it.
 fn with_quay(coast: [Point], port: Int, x: F64) -> List<Point> {
   rest = (coast[port + 1..] + coast[..port]).filter(spot => distance(spot, point(x, -50)) >= span)
 

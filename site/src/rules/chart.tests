@@ -32,3 +32,31 @@ test "the chart is turned, and never mirrored" {
 
   expect Chart(Crossing(:europe, :antarctica)).north.is_near(-90, 10)
 }
+
+fn straddles(one: Point, other: Point, from: Point, to: Point) -> Bool {
+  (to - from).cross(one - from) * (to - from).cross(other - from) < 0.0
+}
+
+// The very back of the globe is stretched round the edge, but the widest frame stops short of it.
+fn could_be_seen(spot: Point, crossing: Crossing) -> Bool {
+  distance(spot, landing(crossing) / 2.0) < 4500.0
+}
+
+test "no lens or quay ties a coast in a knot" {
+  var knots = List<Text>()
+  for crossing in every_crossing() {
+    for land in Chart(crossing).lands {
+      ring = land.coast + [land.coast[0]]
+      for i in 1..ring.size {
+        for j in 1..i {
+          (a, b, c, d) = (ring[i - 1], ring[i], ring[j - 1], ring[j])
+          if straddles(a, b, c, d) and straddles(c, d, a, b) and could_be_seen(a, crossing) {
+            knots.push("{crossing.from.name} to {crossing.to.name}: {a.x.round()}, {a.y.round()}")
+          }
+        }
+      }
+    }
+  }
+
+  expect knots == []
+}
