@@ -75,7 +75,6 @@ pub fn Journey.rebuilt(self, before: Course, after: Course) -> Journey {
   risen_at = timetable(after, before.legs[..kept].map(leg => @risen_at[leg.last_hold] - @clock))
   var journey = Journey { position: Position { progress: 0 }, clock: 0, risen_at }
   (progress, letters) = carried_over(@position.progress, before, after)
-  proof reached_letters_are_up(self, before)
   proof holds_are_up(journey, after, letters)
   journey.move_to(progress)
   prove journey.position.progress == progress

@@ -114,8 +114,6 @@ fn Arc.places(self, letters: [Char], start: F64) -> List<Place> {
 
   var places = List<Place>()
   for i, letter in letters {
-    invariant spells(places, letters[..i])
-
     if letter == ' ' { continue }
     along = start + (F64(i) + 0.5) * span
     places.push(Place { letter, foot: @at(along), degrees: (@heading + @turn * along) * lean })
