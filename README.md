@@ -7,10 +7,11 @@ and a life vest is demonstrated. If they reach land, someone takes her coat.
 It's a web page of HTML and SVG, written in Stet. Stet's pages are experimental, and this one and
 its posters have only been tried in Chromium.
 
-    stet run --watch    # serves it at http://127.0.0.1:8080
-    stet test           # runs the tests, a few of which need Chromium
-    stet prove          # proves the claims
-    stet release        # writes the site to site/dist
+    stet run --watch     # serves it at http://127.0.0.1:8080
+    stet test            # runs the tests, a few of which need Chromium
+    stet test --scripts  # also saves posters from the built site, and plays them in Chromium
+    stet prove           # proves the claims
+    stet release         # writes the site to site/dist
 
 ## Using it
 
@@ -18,7 +19,8 @@ Choose where you are and where they are, and type. The numbered buoys show the l
 You can pause her, hurry her, move her with the slider, and zoom the chart.
 
 - **Save poster** downloads one SVG file, which loops her whole journey when it's opened in a
-  browser. It has no script. A viewer that can't animate SVG gets the last frame.
+  browser. It has no script. A viewer that can't animate SVG gets the journey's last frame, with
+  the whale and the demonstrations stopped partway.
 - **Copy link** copies the card's address. The message is always kept there, so the page's host and
   your browser's history can see it.
 - If your device asks for reduced motion, the card shows how each journey ends until you press Play.
@@ -27,34 +29,92 @@ You can pause her, hurry her, move her with the slider, and zoom the chart.
 
 - A letter spans 400 km, so a crossing takes from 11 to 43 letters. A digit, a mark, or the space
   between two words counts as a letter. Other spaces don't count.
-- There's tubing for A to Z, 0 to 9 and `. , ! ? : ; ' " - + / ( ) & ♥`. Accents are dropped. Any
-  other character is left out, as is anything past 80 letters, and the card says so.
+- There's tubing for A to Z, 0 to 9 and `. , ! ? : ; ' " - + / ( ) & ♥`. Accents are dropped, and
+  plain equivalents are used, such as SS for ß and an apostrophe for ´. Any other character is left
+  out whole, and the card names it as it was typed. That includes ½ and ², which would read as other
+  numbers. Anything past 80 letters is left out too, and the card says so.
 - Each pair of continents has one great-circle route by sea, even if they're neighbours. The Earth is
   turned so that she always goes from left to right. The coasts are freehand.
+- Each chart squares the coast off at the arrival port, so that any last letter touches it. Where
+  the land behind a port is too narrow for a gate and a greeter, as in Iceland or Iberia, that
+  port's charts enlarge it. The distance between the ports stays true to scale.
+- A message that's too short never touches the far continent. But a letter is nearly 400 km tall,
+  so it can overhang the near shore, or a coast that the route passes, as in the Bering Strait.
 - Up to about a fifth more letters than are needed make an arch. Any more go in curved rows, joined
   by switchbacks, so that nothing is ever upside down. A tall stack of rows can stand over land, and
   the chart zooms out to fit it.
 
 ## The rules
 
-| Rule | Proved | Only tested |
-|-|-|-|
-| She always has a hand on a rung | In every pose along the course, one hand is exactly on her current hold, and her hands take turns. Whatever is typed or pressed, she never holds or reaches for one that's still rising. | Each hold is a rung on a bar, within reach of the last, and rises with its letter. One hand takes hold before the other lets go. Her arms don't stretch. The poster keeps her hand still between its frames. |
-| She arrives exactly when the message is long enough | The course has a gangway to the far shore exactly when letters × 400 km covers the distance. She counts as arrived exactly when she's on the last hold of such a course. Once the letters are up and she has raised her hand, she moves at her pace until the bars end. The count of missing letters is right. Spaces are never doubled, or at either end. | The distances. The gangway ends at the gate. On all 42 crossings, the last letter's place touches the right land, and a shorter message ends at sea. |
-| Every letter spans the same ocean | | A span is 400 km along the direct route on every chart, and letters are a span apart, on a curve too. |
-| Extra words curve the route and stay readable | Breaking into rows loses and reorders no letter, and no row is too wide. | On every crossing and at every length, letters run from left to right, lean by under 30°, and don't touch. On sampled messages, they stay in the frame and clear of the corner signs. |
-| She colours each stroke | | She goes along all of every stroke, and the colour follows her. |
+The proofs are about the values in rules/, for calls that return. They don't rule out a panic, and
+say nothing of what the page or the poster draws, or of which rule a button calls.
 
-Nothing is proved about what the page or the poster draws. Tests read back the signs, the
-announcements, her hands, the paint and the saved file.
+**She always has a hand on a rung.**
+- *Proved:* In every pose along the course, one hand is exactly on her current hold, and her hands
+  take turns. Whatever is typed or pressed, a letter is all the way up before she reaches for it or
+  for the link to it.
+- *Only tested:* Each hold is a rung, within reach of the last. One hand takes hold before the other
+  lets go, and her arms don't stretch. The hand that's drawn is on a rung that's drawn, through
+  edits that bend the route and restack its rows.
+
+**She arrives exactly when the message is long enough.**
+- *Proved:* She has arrived exactly when letters × 400 km covers the distance and she's on the last
+  hold. Her hand is then at the top of the far gate, and every letter's holds are behind her. A
+  shorter course ends with its last letter. Once the letters are up and she has raised her hand, she
+  moves at her pace until the bars end. The count of missing letters is right.
+- *Only tested:* The distances, and all that's about land. On all 42 crossings, as they're drawn,
+  every possible last letter touches the far continent at the length needed, and no letter of a
+  shorter message does. At each greater length, that's tried with a closing `.` and `'`, and with
+  sampled words. The route's baseline is at sea after each letter but the last. Both gates and the
+  greeter stand on the chosen continents.
+
+**The bars say what was typed.**
+- *Proved:* From the spelled letters on, the message, the route and the course have each one once
+  and in order, and there's tubing for all of them. Letters are lost only from the end of a message
+  of 79 or 80, which is then marked as cut short. Spaces are never doubled, or at either end.
+- *Only tested:* The spelling itself, where the spaces go, and the letters' shapes. Each Unicode
+  character is blank, or is built, or is named as it was typed, and none that's built splits a word
+  or makes up a digit.
+
+**Her journey belongs to the bars on the page.**
+- *Proved:* The course is always the one for the chart and the typing, and the journey always fits
+  it. An edit keeps the letters before the first that differs. If she's on one of those, she stays
+  as far from its end as she was, or at the start of its link if that has become too short. If
+  she's past them, she goes back to the end of the last, and if she hadn't set out, she stays at the
+  gate. Finishing a journey puts her at its end, with every letter up.
+- *Only tested:* The kept letters don't rise again. The controls and the announcements are right.
+
+**Every letter spans the same ocean.**
+- *Only tested:* From port to port, a span is 400 km on every chart. Letters are a span apart, on a
+  curve too.
+
+**Extra words curve the route and stay readable.**
+- *Proved:* Breaking into rows loses and reorders no letter, and no row is too wide.
+- *Only tested:* On every crossing and at every length, letters run from left to right, lean by
+  under 30°, and don't touch. On sampled messages and tall stacks, the letters, posts, gates,
+  greeter and passenger are drawn inside the frame and clear of the corner signs.
+
+**She colours each stroke.**
+- *Only tested:* She goes along all of every stroke, and the colour follows her.
+
+**The poster loops her journey, and has no script.**
+- *Only tested:* On every crossing, a poster has only listed elements and attributes, which can't
+  run or load anything. Six saved files are played in Chromium, to check her grip between frames,
+  the paint, the ending, the loop, and the picture that's left without animation.
+
+**Checked at run time,** wherever the compiler hasn't proved them: the two continents differ and
+have a sea lane, a line has two points, and each index and sum is in range. A failure panics.
 
 ## The code
 
 In site/src:
 
 - **rules/** has the geography, the alphabet, the route and her movement, with no vars or views.
+  Its `Trip` holds all that has to agree.
 - **art/** turns those into sprites, which are plain data.
 - **poster/** writes the sprites as an animated SVG file.
-- **card.stet** is the page's state, and the files beside it draw the same sprites on the page.
+- **card.stet** keeps the page's one Trip, and the files beside it draw the same sprites on the page.
+
+test/poster.mjs plays saved posters. It's JavaScript, since a page test can't open a saved file.
 
 It uses Stet's look, icons, toasts and extra/zoomable. No other ready-made part fitted.
