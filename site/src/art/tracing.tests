@@ -134,4 +134,6 @@ fn paired(values: [F64]) -> List<Point> {
 }
 
 // The middle of each rung in a path of them, which is where she holds it.
-pub fn rung_middles(path: Str) -> List<Point> { lines_of(path).map(ends => ends[0].mix(ends[1], 0.5)) }
+pub fn rung_middles(path: Str) -> List<Point> {
+  lines_of(path).map(ends => ends[0].mix(ends[1], 0.5))
+}
