@@ -1,4 +1,4 @@
-import test_tabs { open_tab, wait }
+import test_tabs { open_tab, wait, BrowserTab }
 
 with test_tabs
 
@@ -12,4 +12,33 @@ test "a reload straight after steady typing keeps the message" {
 
   tab.reload()
   expect tab.value("Your message") == "home"
+}
+
+fn fields(tab: BrowserTab) -> List<Text> {
+  ["You are in", "They are in", "Your message"].map(label => tab.value(label))
+}
+
+fn expect_kept(tab: BrowserTab) {
+  before = fields(tab)
+  tab.reload()
+  expect fields(tab) == before
+}
+
+test "straight after each kind of change, a reload gives the same card" {
+  set_time_limit(120s)
+  tab = open_tab("/")
+
+  // Each of these means something else in an address.
+  for words in ["a+b 100% %41", "#1 &to=asia", "é🐋  "] {
+    tab.paste("Your message", words)
+    expect_kept(tab)
+  }
+
+  for (field, entry) in [("You are in", "Asia"), ("They are in", "Africa"), ("Your message", "")] {
+    tab.type(field, entry)
+    expect_kept(tab)
+  }
+
+  tab.click("Swap continents")
+  expect_kept(tab)
 }
