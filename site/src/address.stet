@@ -1,4 +1,5 @@
 // The card is kept in the page's address, so that it outlasts a reload and can be sent as a link.
+import browser
 import router
 import ./rules/continents { Continent }
 import ./rules/crossing { Crossing }
@@ -20,3 +21,6 @@ pub fn typed() -> Text { router.query("message") else "On my way" }
 pub fn keep(chosen: Crossing, text: Str) {
   router.replace("?from={chosen.from.name}&to={chosen.to.name}&message={text}")
 }
+
+// After fast typing, the browser's own address can be a moment behind the router's.
+pub fn link() -> Text { window.origin + router.url }

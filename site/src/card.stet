@@ -64,11 +64,10 @@ pub fn toggle_hurry() { @is_hurrying = not @is_hurrying }
 
 pub fn move_to(rung: Int) { @trip.move_to(rung * swing_time) }
 
-// Browsers limit how often an address may change, so this waits for a pause in the typing.
+// The router keeps within the browser's limit on how often an address may change.
 task keep_address {
   restart on @crossing, @typed
 
-  await sleep(400ms)
   if @crossing != address.crossing() or @typed != address.typed() {
     address.keep(@crossing, @typed)
   }

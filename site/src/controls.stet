@@ -1,5 +1,4 @@
 // The buttons below the pictures.
-import browser
 import icons { Icon }
 import widgets/toasts
 import ./address
@@ -16,7 +15,7 @@ action copy_link() {
   skip if running
 
   address.keep(card.crossing, card.typed)
-  if await Clipboard.write(window.location.href) {
+  if await Clipboard.write(address.link()) {
     toasts.show("Link copied. Please pass it to the far continent.", kind: :success)
   } else {
     toasts.show("This browser wouldn't copy the link. It's in the address bar.", kind: :warning)
