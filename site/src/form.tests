@@ -12,3 +12,16 @@ test "the card says so when the field cuts a paste short" {
   expect tab.name_of(css("#ocean")) == "Monkey bars that read: LO"
   expect says_some_is_lost(tab)
 }
+
+test "whatever fills the field, the last word is built or the card says that some is lost" {
+  set_time_limit(120s)
+  tab = open_tab("/?message=")
+  for filler in ["a", " ", "я", "🐋", "👩‍👩‍👧", "\u{ad}"] {
+    for count in [20, 30, 119, 237, 300] {
+      tab.type("Your message", "")
+      tab.paste("Your message", "i{filler.repeat(count)} end")
+      is_built = tab.name_of(css("#ocean")).ends_with(" END")
+      expect (filler, count, says_some_is_lost(tab)) == (filler, count, not is_built)
+    }
+  }
+}
