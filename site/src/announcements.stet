@@ -1,4 +1,5 @@
 // What the cabin crew would say.
+import ./address { longest_typing }
 import ./rules/crossing { Crossing }
 import ./rules/journey { Stage }
 import ./rules/message { Reading, longest }
@@ -15,7 +16,7 @@ pub fn progress(crossing: Crossing, missing: Int, stage: Stage) -> Text {
   }
 }
 
-pub fn apologies(reading: Reading) -> List<Text> {
+pub fn apologies(typed: Str, reading: Reading) -> List<Text> {
   var lines = List<Text>()
   if not reading.left_out.is_empty() {
     lines.push("We regret that no tubing is carried for: {reading.left_out.join(" ")}")
@@ -23,7 +24,12 @@ pub fn apologies(reading: Reading) -> List<Text> {
 
   if reading.is_cut_short {
     lines.push("Your allowance is {longest} letters. The rest will not travel.")
+  } else if fills_field(typed) {
+    lines.push("The message box is full. Any more will not travel.")
   }
 
   lines
 }
+
+// A field measures in UTF-16, and drops an emoji if there's room for only half of it.
+fn fills_field(typed: Str) -> Bool { typed.utf16_size() >= longest_typing - 1 }
