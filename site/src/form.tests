@@ -25,3 +25,13 @@ test "whatever fills the field, the last word is built or the card says that som
     }
   }
 }
+
+fn continents(tab: BrowserTab) -> (Text, Text) {
+  (tab.value("You are in"), tab.value("They are in"))
+}
+
+test "arrowing past their continent on the way to yours leaves them where they were" {
+  tab = open_tab("/?message=")
+  for _ in 0..3 { tab.press_in("You are in", "down") }
+  expect continents(tab) == ("africa", "europe")
+}
