@@ -18,7 +18,9 @@ view Page() {
     <Form/>
     <div class="announcements" role="status">
       <p>{announcements.progress(card.crossing, card.missing, card.stage)}</p>
-      for apology in announcements.apologies(card.typed, card.reading) { <p class="apology">{apology}</p> }
+      for apology in announcements.apologies(card.typed, card.reading) {
+        <p class="apology">{apology}</p>
+      }
     </div>
     <div class="panels">
       <div class="main-panel"><Ocean/></div>
