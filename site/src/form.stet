@@ -3,13 +3,14 @@ import icons { Icon }
 import ./address { longest_typing }
 import ./card
 import ./rules/continents { Continent }
+import ./rules/crossing { Crossing }
 
 pub view Form() {
   <div class="form">
     <ContinentField
       label="You are in"
       chosen={card.crossing.from}
-      on.choose={card.choose(card.crossing.leaving(value))}
+      on.choose={card.choose(value.before.leaving(value.continent))}
     />
     <button
       class="icon swap"
@@ -21,7 +22,7 @@ pub view Form() {
     <ContinentField
       label="They are in"
       chosen={card.crossing.to}
-      on.choose={card.choose(card.crossing.bound_for(value))}
+      on.choose={card.choose(value.before.bound_for(value.continent))}
     />
     <label class="message">
       "Your message"
@@ -38,10 +39,27 @@ pub view Form() {
   </div>
 }
 
-view ContinentField(label: Str, chosen: Continent, on.choose: Continent) {
+// The arrow keys choose each continent that they pass, even the other end's. So all of a run of
+// choices apply to the crossing as it was before the first.
+data Choice { continent: Continent, before: Crossing }
+
+view ContinentField(label: Str, chosen: Continent, on.choose: Choice) {
+  var before_run: Crossing? = none
+
+  fn choose(continent: Continent) {
+    before = @before_run else card.crossing
+    @before_run = before
+    on.choose(Choice { continent, before })
+  }
+
   <label>
     {label}
-    <select value={chosen} on.change={on.choose(value)}>
+    <select
+      value={chosen}
+      on.change={choose(value)}
+      on.blur={@before_run = none}
+      on.pointerdown={@before_run = none}
+    >
       for continent in Continent.all {
         <option value={continent.name}>{continent.title}</option>
       }
