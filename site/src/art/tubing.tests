@@ -2,9 +2,12 @@ import ../rules/alphabet { every_letter }
 import ../rules/chart { Chart }
 import ../rules/course { Course }
 import ../rules/crossing { Crossing, every_crossing }
+import ../rules/journey { Position, settle_time, swing_time }
 import ../rules/message { Message }
+import ../rules/pose { Pose }
 import ../rules/route { sample_chart, sample_message }
-import ./tracing { Coast }
+import ./passenger { Manner }
+import ./tracing { Coast, boxes }
 
 fn far_coast(chart: Chart) -> Coast { Coast(chart, chart.crossing.to).between(-150, 50) }
 
@@ -77,4 +80,21 @@ test "MISS U MUM stops short of Africa, and a full stop gets there" {
   chart = Chart(Crossing(:europe, :africa))
   expect not ends_ashore(chart, far_coast(chart), "MISS U MUM")
   expect ends_ashore(chart, far_coast(chart), "MISS U MUM.")
+}
+
+// The middle of each part of her, once she has come to rest on this hold.
+fn dangling_from(course: Course, hold: Int) -> List<Point> {
+  pose = Pose(course, Position { progress: hold * swing_time, rested: settle_time })
+  passenger.sprites(pose, Manner {}).flat_map(boxes).map(box => box.at(0.5, 0.5))
+}
+
+test "DEAR MUM leaves her above the Indian Ocean, and not in Somalia" {
+  chart = Chart(Crossing(:asia, :africa))
+  (course, africa) = (Course(chart, Message("dear mum")), Coast(chart, :africa))
+  expect not dangling_from(course, course.holds.size - 1).any(spot => africa.has(spot))
+}
+
+test "SEE YOU IN JUNE is 22 letters short of Samoa, and doesn't end on Alaska" {
+  chart = Chart(Crossing(:europe, :oceania))
+  expect not ends_ashore(chart, Coast(chart, :north_america), "see you in june")
 }
