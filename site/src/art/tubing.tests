@@ -1,5 +1,6 @@
 import ../rules/alphabet { every_letter }
 import ../rules/chart { Chart }
+import ../rules/continents { Continent }
 import ../rules/course { Course }
 import ../rules/crossing { Crossing, every_crossing }
 import ../rules/journey { Position, settle_time, swing_time }
@@ -53,21 +54,27 @@ test "so does a closing full stop or apostrophe, at every greater length" {
   expect at_sea == []
 }
 
-test "no letter of a shorter message touches the far land, wherever it stands" {
-  set_time_limit(120s)
-  var ashore = List<Text>()
+test "each letter of a shorter message rises from the sea, touches no land, and leaves her at sea" {
+  set_time_limit(240s)
+  var ashore = Set<Text>()
   for crossing in every_crossing() {
     chart = Chart(crossing)
-    coast = far_coast(chart)
+    coasts = Continent.all
+      .map(continent => Coast(chart, continent).between(-150, 250))
+      .filter(coast => not coast.edges.is_empty())
     for repeated in every_letter.chars {
-      typed = "{repeated}".repeat(crossing.letters_needed() - 1)
-      if Course(chart, Message(typed)).legs.any(leg => touches(coast, leg)) {
-        ashore.push(describe(crossing, typed))
+      course = Course(chart, Message("{repeated}".repeat(crossing.letters_needed() - 1)))
+      for i, leg in course.legs {
+        tube = letter(leg).shapes[0]
+        spots = dangling_from(course, leg.last_hold) + [post_ends(leg).1]
+        if coasts.any(coast => coast.is_touched_by(tube) or spots.any(spot => coast.has(spot))) {
+          _ = ashore.add(describe(crossing, "letter {i + 1}"))
+        }
       }
     }
   }
 
-  expect ashore == []
+  expect ashore.keys() == []
 }
 
 test "any words end on the far land exactly when there are enough of them" (seed: u32) {
