@@ -35,11 +35,11 @@ You can pause her, hurry her, move her with the slider, and zoom the chart.
   numbers. Anything past 80 letters is left out too, and the card says so.
 - Each pair of continents has one great-circle route by sea, even if they're neighbours. The Earth is
   turned so that she always goes from left to right. The coasts are freehand.
-- Each chart squares the coast off at the arrival port, so that any last letter touches it. Where
-  the land behind a port is too narrow for a gate and a greeter, as in Iceland or Iberia, that
-  port's charts enlarge it. The distance between the ports stays true to scale.
-- A message that's too short never touches the far continent. But a letter is nearly 400 km tall,
-  so it can overhang the near shore, or a coast that the route passes, as in the Bering Strait.
+- A letter is nearly 400 km tall, and she's taller. So each chart pushes the coasts back from its
+  route and squares them off at both ports. A message that's too short is then all at sea, and any
+  last letter of one that's long enough touches land.
+- Where the land behind a port is too narrow for a gate and a greeter, as in Iceland or Iberia, that
+  port's charts enlarge it.
 - Up to about a fifth more letters than are needed make an arch. Any more go in curved rows, joined
   by switchbacks, so that nothing is ever upside down. A tall stack of rows can stand over land, and
   the chart zooms out to fit it.
@@ -63,9 +63,9 @@ say nothing of what the page or the poster draws, or of which rule a button call
   shorter course ends with its last letter. Once the letters are up and she has raised her hand, she
   moves at her pace until the bars end. The count of missing letters is right.
 - *Only tested:* The distances, and all that's about land. On all 42 crossings, as they're drawn,
-  every possible last letter touches the far continent at the length needed, and no letter of a
-  shorter message does. At each greater length, that's tried with a closing `.` and `'`, and with
-  sampled words. The route's baseline is at sea after each letter but the last. Both gates and the
+  every possible last letter touches the far continent at the length needed. At each greater length,
+  that's tried with a closing `.` and `'`, and with sampled words. No letter of a shorter message
+  touches any land, its posts stand in the sea, and she comes to rest over water. Both gates and the
   greeter stand on the chosen continents.
 
 **The bars say what was typed.**
@@ -85,8 +85,8 @@ say nothing of what the page or the poster draws, or of which rule a button call
 - *Only tested:* The kept letters don't rise again. The controls and the announcements are right.
 
 **Every letter spans the same ocean.**
-- *Only tested:* From port to port, a span is 400 km on every chart. Letters are a span apart, on a
-  curve too.
+- *Only tested:* From port to port, a span is 400 km on every chart, though a squared coast can be
+  up to 250 km from its port. Letters are a span apart, on a curve too.
 
 **Extra words curve the route and stay readable.**
 - *Proved:* Breaking into rows loses and reorders no letter, and no row is too wide.

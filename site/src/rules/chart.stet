@@ -1,6 +1,7 @@
 // The map of a crossing. The globe is turned until the crossing runs from left to right, as the
 // message has to, and is flattened so that distances along it are true.
 import vectors { Vec3 }
+import ./channel { Channel }
 import ./coastlines { landmasses }
 import ./continents { Continent, enlargement }
 import ./crossing { Crossing, earth_radius_km, globe_point, km_per_letter, on_globe }
@@ -14,8 +15,8 @@ const units_per_radian = earth_radius_km * span / F64(km_per_letter)
 // The landing is this far inland from the port.
 const inland = 40.0
 
-// The quay is this far short of the landing. That's under even the thinnest last letter, and clear
-// of the widest letter before it.
+// The far quay is this far short of the landing. That's under even the thinnest last letter, and
+// clear of the widest letter before it.
 const quay_setback = 80.0
 
 // Land that's all further than this from the middle, in radians, is out of sight. Drawing it could
@@ -40,14 +41,16 @@ pub data Chart {
 
 pub fn Chart.new(crossing: Crossing) -> Chart {
   projection = Projection(crossing)
-  arrival = (crossing.arrival.longitude, crossing.arrival.latitude)
+  channel = Channel { left: 0, right: landing(crossing).x - quay_setback }
   var lands = List<Land>()
   for landmass in landmasses {
     coast = landmass.coast.map(((longitude, latitude)) => globe_point(longitude, latitude))
     if coast.any(place => projection.radians_to(place) < horizon) {
-      var outline = coast.map(place => projection.flatten(place))
-      if landmass.coast.find(arrival) is some(port) {
-        outline = with_quay(outline, port, landing(crossing).x - quay_setback)
+      flat = coast.map(place => projection.flatten(place))
+      outline = match (landmass.find(crossing.departure), landmass.find(crossing.arrival)) {
+        (some(port), _) => channel.near_shore(flat, port)
+        (_, some(port)) => channel.far_shore(flat, port)
+        else => channel.cleared(flat)
       }
 
       lands.push(Land { continent: landmass.continent, coast: outline })
@@ -55,16 +58,6 @@ pub fn Chart.new(crossing: Crossing) -> Chart {
   }
 
   Chart { crossing, lands, north: projection.right.z.atan2(projection.up.z).to_degrees() }
-}
-
-// A slanting coast would miss one letter's tubing and meet another's too soon. So the port becomes
-// a quay, which is square to the route and as tall as a letter. Clockwise, the coast runs up it.
-fn with_quay(coast: [Point], port: Int, x: F64) -> List<Point> {
-  rest = (coast[port + 1..] + coast[..port]).filter(spot => distance(spot, point(x, -50)) >= span)
-
-  // Where the coast goes on toward the sea, it has to pass over the letter before.
-  top = if rest[0].x < x { -130.0 } else { -90.0 }
-  [point(x, 20), point(x, top)] + rest
 }
 
 // Returns none for a spot that's at sea.

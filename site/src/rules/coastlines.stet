@@ -1,7 +1,10 @@
 // The world's coasts, drawn freehand as "longitude,latitude", clockwise. Not for navigation.
-import ./continents { Continent }
+import ./continents { Continent, Shore }
 
 pub data Landmass { continent: Continent, coast: List<(F64, F64)> }
+
+// Which point of the coast this port is, if it's on this one.
+pub fn Landmass.find(self, port: Shore) -> Int? { @coast.find((port.longitude, port.latitude)) }
 
 pub const landmasses: List<Landmass> = Continent.all.flat_map(continent => {
   outlines(continent).split('|').list().map(text => Landmass { continent, coast: read_coast(text) })
@@ -27,7 +30,7 @@ table outlines(continent: Continent) -> Str {
 }
 
 const north_america = """
-  -167.5,65.6 -163,67 -166,68.5 -156,71.3 -141,69.6 -128,70.2 -115,68 -96,68 -94,72 -88,68.5 -82,69.5
+  -166.5,65.6 -163,67 -166,68.5 -156,71.3 -141,69.6 -128,70.2 -115,68 -96,68 -94,72 -88,68.5 -82,69.5
   -82,66.5 -90,63.5 -94.5,59 -88,56.5 -82.3,55 -80,51.3 -79,54.5 -76.5,56.5 -78,62.3 -73,62 -68,58.3
   -64.5,60.3 -61,56 -55.8,53 -59.5,50.3 -66.5,50 -69.5,47.8 -64.5,49 -64.5,46.3 -60,46.2 -65.7,43.5
   -66.5,45.1 -70.6,43.2 -70,41.7 -74,40.6 -75.9,37.5 -75.7,36.1 -76.3,34.8 -81.2,31.5 -80,26.5
