@@ -7,11 +7,12 @@ import ./rules/message { Reading, longest }
 pub fn progress(crossing: Crossing, missing: Int, stage: Stage) -> Text {
   (from, to) = (crossing.departure.title, crossing.arrival.title)
   request = "Type {missing.with_noun("more letter", "more letters")} to reach {to}."
+  ocean = crossing.ocean_after(crossing.letters_needed() - missing)
   match stage {
     :waiting => "{from} to {to} is {missing} letters. Please begin typing."
     :swinging if missing > 0 => request
     :swinging => "Your message reaches {to}. She is on her way."
-    :dangling => "She is dangling above the {crossing.ocean.title}. This is normal. {request}"
+    :dangling => "She is dangling above the {ocean.title}. This is normal. {request}"
     :arrived => "She has arrived in {to}. Someone is there to take her coat."
   }
 }

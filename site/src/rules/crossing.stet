@@ -55,6 +55,18 @@ pub fn Crossing.letters_missing(self, written: Size) -> Int {
   max(@letters_needed() - written, 0)
 }
 
+// The ocean that's this many letters out. A lane may cross the Arctic on the way to its own.
+pub fn Crossing.ocean_after(self, written: Int) -> Ocean {
+  gone = F64(written * km_per_letter) / earth_radius_km
+  to_go = F64(@km) / earth_radius_km - gone
+  place = on_globe(@departure) * to_go.sin() + on_globe(@arrival) * gone.sin()
+  latitude = place.normalize_or_zero().z.asin().to_degrees()
+
+  // In the east the Arctic begins at the Norwegian Sea, and in the west at the Bering Strait.
+  arctic_edge = if place.y > 0.0 { 62.0 } else { 65.5 }
+  if latitude > arctic_edge { :arctic } else { @ocean }
+}
+
 // Where a place is on a globe of radius 1.
 pub fn globe_point(longitude: F64, latitude: F64) -> Vec3<F64> {
   (east, north) = (direction(longitude), direction(latitude))
