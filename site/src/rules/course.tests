@@ -55,3 +55,8 @@ expect across_atlantic("hhhhh").legs_near(point(250, -48), 90) == [1, 2, 3]
 test "rounding doesn't stretch a swing between rungs that are exactly a reach apart" {
   expect_climbable(Course(sample_chart(17), sample_message(17)))
 }
+
+test "she doesn't swing on the spot along a short switchback" {
+  along = across_atlantic("i miss you terribly").legs[8].link.stops
+  for i in 1..along.size { expect along[i] - along[i - 1] > 20.0 }
+}
