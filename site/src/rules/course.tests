@@ -11,7 +11,9 @@ fn expect_climbable(course: Course) {
   spots = bars.flat_map(bar => rungs(bar.line)).map(rung => rung.at)
   for i in 1..course.holds.size {
     expect spots.any(spot => distance(spot, course.holds[i]) < 0.001)
-    expect distance(course.holds[i - 1], course.holds[i]) <= 50.0
+
+    // The shortest swing is across a full stop.
+    expect 3.9 < distance(course.holds[i - 1], course.holds[i]) <= 50.0
   }
 
   // She goes along the whole of every bar.
