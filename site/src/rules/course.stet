@@ -2,15 +2,12 @@
 import ./alphabet
 import ./chart { Chart, landing }
 import ./crossing { Crossing }
-import ./geometry { Line, Point, distance, point, rotated }
+import ./geometry { Line, Point, distance, point, rotated, rounding }
 import ./message { Message, without_spaces }
 import ./route { Place, Route }
 
 // No swing is longer than this.
 pub const reach = 50.0
-
-// A hold this near to a rung is on it, and differs only by rounding.
-const rounding = 0.01
 
 // There's a gate on each shore, whose top rung she can hold with her feet on the ground.
 pub const gate_height = 156.0

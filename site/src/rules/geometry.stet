@@ -6,6 +6,9 @@ pub const pi = 3.141592653589793
 // A bend is drawn as this many straight pieces.
 const pieces_per_bend = 8
 
+// Points that are this near to each other differ only by rounding.
+pub const rounding = 0.01
+
 pub type Point = Vec2<F64>
 
 pub fn point(x: F64, y: F64) -> Point { vectors.vec2(x, y) }
@@ -43,7 +46,9 @@ pub fn Line.rounded(corners: [Point], radius: F64) -> Line {
   var points: List<Point> = [corners[0]]
   for i in 1..corners.size - 1 {
     from = short_of(corners[i], corners[i - 1], radius)
-    points.push(from)
+
+    // Two bends can meet in the middle of a short side. A repeated point would pass for a corner.
+    if distance(points[points.size - 1], from) > rounding { points.push(from) }
     points.append(bend(from, corners[i], short_of(corners[i], corners[i + 1], radius)))
   }
 
