@@ -1,4 +1,6 @@
 import test_tabs { css, open_tab }
+import ./art/map { zoom_corner }
+import ./rules/geometry { point }
 
 with test_tabs
 
@@ -9,4 +11,15 @@ test "on a phone, the zoom buttons don't hide the greeter at the end of a long m
   tab.resize(360, 740)
   greeter = tab.bounding_box(css("#ocean [data-name=friend]"))
   expect not tab.bounding_box("Zoom in").overlaps(greeter)
+}
+
+test "at any width, the zoom buttons are off the chart or in the corner that's kept clear" {
+  set_time_limit(120s)
+  tab = open_tab("/?message=")
+  for width in 321..1600 by 40 {
+    tab.resize(width, 740)
+    (chart, buttons) = (tab.bounding_box(css("#ocean")), tab.bounding_box(css(".zoomable-buttons")))
+    top_left = point(buttons.x - chart.x, buttons.y - chart.y) * (1000.0 / chart.width)
+    expect (width, not buttons.overlaps(chart) or zoom_corner.has(top_left)) == (width, true)
+  }
 }

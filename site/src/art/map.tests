@@ -15,6 +15,9 @@ const corners: List<Area> = [
   Area { left: 0, top: 512, width: 280, height: 88 },
 ]
 
+// On the page, the zoom buttons may lie over this corner.
+pub const zoom_corner = Area { left: 830, top: 535, width: 170, height: 65 }
+
 // All that's built, and the passenger as she is twice in each swing.
 fn on_the_bars(chart: Chart, course: Course) -> List<Sprite> {
   var drawn = shores.gates(chart.crossing) + shores.greeter(chart.crossing, 0)
@@ -41,6 +44,7 @@ fn expect_in_full_view(chart: Chart, message: Message) {
   for sprite in on_the_bars(chart, course) {
     for box in boxes(sprite) {
       expect frame.has(box.at(0, 0)) and frame.has(box.at(1, 1))
+      expect not zoom_corner.has((box.at(1, 1) - frame.at(0, 0)) / unit(frame))
       expect (sprite.name, boards.count(board => board.overlaps(box))) == (sprite.name, 0)
     }
   }
