@@ -151,6 +151,16 @@ h1, p { margin: 0; }
   .insets { grid-template-columns: repeat(3, 1fr); gap: 6px; }
 }
 
+/* On a small chart, the zoom buttons could cover her arrival. */
+@media (max-width: 45em) {
+  .main-panel .zoomable .zoomable-buttons {
+    position: static;
+    justify-content: end;
+    padding: 4px;
+    border-top: 2px solid var(--navy);
+  }
+}
+
 @media (max-width: 520px) {
   .safety-card > header { font-size: 0.8rem; }
   .form { gap: 6px; }

@@ -8,11 +8,12 @@ import ./tubing
 
 pub const aspect = 5.0 / 3.0
 
-// The room that's kept for the name boards and the key, in thousandths of the frame's width.
+// The room that's kept for the signs and the zoom buttons, in thousandths of the frame's width.
 const sign_rooms: List<Area> = [
   Area { left: 0, top: 0, width: 190, height: 66 },
   Area { left: 810, top: 0, width: 190, height: 66 },
   Area { left: 0, top: 512, width: 280, height: 88 },
+  Area { left: 830, top: 535, width: 170, height: 65 },
 ]
 
 // The part of the chart that's shown: both shores and all of the bars, with room to hang below.
