@@ -77,6 +77,28 @@ async function openTab({ send, heard }, origin, downloadPath) {
       return result.value;
     },
 
+    async reduceMotion() {
+      const features = [{ name: "prefers-reduced-motion", value: "reduce" }];
+      await send("Emulation.setEmulatedMedia", { features }, sessionId);
+    },
+
+    async resize(width, height) {
+      const screen = { width, height, deviceScaleFactor: 1, mobile: false };
+      await send("Emulation.setDeviceMetricsOverride", screen, sessionId);
+    },
+
+    async pressTab() {
+      for (const type of ["rawKeyDown", "keyUp"]) {
+        const event = { type, key: "Tab", windowsVirtualKeyCode: 9 };
+        await send("Input.dispatchKeyEvent", event, sessionId);
+      }
+    },
+
+    // The window as a PNG, in base 64.
+    async screenshot() {
+      return (await send("Page.captureScreenshot", {}, sessionId)).data;
+    },
+
     // The path of the next file that the page saves.
     async nextDownload() {
       const saved = new Promise((resolve) => {
