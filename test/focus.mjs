@@ -11,6 +11,7 @@ async function settle() {
 
 function focusedName() {
   const control = document.activeElement;
+  if (control === document.body) return null;
   return control.ariaLabel ?? (control.labels?.[0]?.firstChild ?? control).textContent;
 }
 
@@ -46,10 +47,13 @@ await withTab(process.env.SITE, async (tab) => {
     await tab.pressTab();
     await tab.run(settle);
     const name = await tab.run(focusedName);
+    if (name === null) continue;
     reached.add(name);
     if (await tab.run(pixelsChanged, unfocused, await tab.screenshot()) < 100) unmarked.add(name);
   }
 
+  const controls = await tab.run(() => document.querySelectorAll("button, input, select").length);
   assert.ok(reached.has("Chart of the crossing"));
-  assert.ok(!unmarked.has("Chart of the crossing"), "the chart doesn't show that it has the focus");
+  assert.equal(reached.size, controls + 1, "Tab doesn't reach every control");
+  assert.deepEqual([...unmarked], [], "these don't show that they have the focus");
 });
