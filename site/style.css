@@ -7,6 +7,7 @@
   --red: #e5281e;
   --paper: #fbf7ec;
   --rule: 3px solid var(--navy);
+  --focus-outline: 2px solid var(--red);
   --radius: 8px;
   --font-sans: "Helvetica Neue", Helvetica, Arial, sans-serif;
   --font-heading: var(--font-sans);
@@ -90,6 +91,9 @@ h1, p { margin: 0; }
 .panels { display: grid; grid-template-columns: minmax(0, 3.2fr) minmax(0, 1fr); gap: 10px; }
 .main-panel, .insets li { overflow: hidden; border: var(--rule); border-radius: 12px; background: white; }
 
+/* The chart's own ring is hidden under the picture. */
+.main-panel:has(.zoomable-frame:focus-visible) { outline: var(--focus-outline); outline-offset: 2px; }
+
 .picture {
   display: block;
   width: 100%;
@@ -133,6 +137,7 @@ h1, p { margin: 0; }
 
 .controls { display: flex; flex-wrap: wrap; gap: 8px; align-items: center; }
 .controls input { flex: 1 1 3rem; width: auto; min-width: 0; margin-inline: 8px; }
+.controls input:focus-visible { outline: var(--focus-outline); outline-offset: 2px; }
 .controls button { height: 40px; border: 2px solid var(--navy); font-weight: 700; }
 .controls .icon { width: 40px; }
 .controls [aria-pressed="true"] { background: var(--navy); color: white; }
