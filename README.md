@@ -60,8 +60,9 @@ say nothing of what the page or the poster draws, or of which rule a button call
 **She arrives exactly when the message is long enough.**
 - *Proved:* She has arrived exactly when letters × 400 km covers the distance and she's on the last
   hold. Her hand is then at the top of the far gate, and every letter's holds are behind her. A
-  shorter course ends with its last letter. Once the letters are up and she has raised her hand, she
-  moves at her pace until the bars end. The count of missing letters is right.
+  shorter course ends with its last letter, and there she's dangling. Every letter is up within 6 s,
+  and raising her hand takes at most 0.4 s of play. She then moves at her pace until the bars end,
+  and never faster. The count of missing letters is right, given the message's length.
 - *Only tested:* The distances, and all that's about land. On all 42 crossings, as they're drawn,
   every possible last letter touches the far continent at the length needed. At each greater length,
   that's tried with a closing `.` and `'`, and with sampled words. No letter of a shorter message

@@ -3,7 +3,7 @@ import ./alphabet
 import ./chart { Chart, landing }
 import ./crossing { Crossing }
 import ./geometry { Line, Point, distance, point, rotated, rounding }
-import ./message { Message, without_spaces }
+import ./message { Message, longest, without_spaces }
 import ./route { Place, Route }
 
 // No swing is longer than this.
@@ -33,7 +33,7 @@ pub type Course {
   pub readonly gangway: Bar?,       // The link from the last letter to the arrival gate.
   pub readonly holds: List<Point>,  // Each rung that she takes, in order.
 }
-  claim @holds.size >= 1
+  claim @holds.size >= 1 and @legs.size <= longest
   // Each letter has holds of its own, which begin where those of the one before end. So she can't
   // get to the last hold without going by every letter in turn.
   claim are_in_turn(@legs, @holds.size)

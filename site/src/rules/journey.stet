@@ -42,6 +42,11 @@ pub type Journey {
   claim every i in 0..@risen_at.size {
     if (i - 1) * swing_time < @position.progress { @risen_at[i] <= @clock }
   }
+  // However long she has dangled, she's ready within 0.4 s of there being more bars.
+  claim @position.rested >= 0
+  claim if @position.progress < (@risen_at.size - 1) * swing_time { @position.rested <= 400 }
+  // No rung stays under water for good.
+  claim @clock >= 0 and every time in @risen_at { time <= @clock + 6000 }
 
 // Each hold rises with its letter, which is drawn at the height of its last hold.
 pub spec fn Journey.is_along(self, course: Course) -> Bool {
@@ -150,6 +155,10 @@ fn carried_over(progress: Int, before: Course, after: Course) -> (Int, Size) {
 // When each hold will be in place, given the times of the letters that have already begun to rise.
 fn timetable(course: Course, begun: [Int]) -> List<Int> {
   claim result.size == course.holds.size and result[0] == 0
+  claim if every time in begun { time <= 6000 } {
+    every time in result { time <= 6000 }
+  }
+
   claim every i in 0..course.legs.size {
     every hold in hold_after(course.legs, i) + 1..=course.legs[i].last_hold {
       result[hold] == rise_of(i, begun)
@@ -195,7 +204,10 @@ pub fn Journey.move_to(edit self, progress: Int) {
 // Lets time pass. At a pace of 0 the letters go on rising, but she keeps still.
 pub fn Journey.advance(edit self, elapsed: u16, pace: u8) {
   claim @risen_at == old @risen_at and @clock == old @clock + elapsed
-  claim @position.progress >= old @position.progress
+  claim old @position.progress <= @position.progress <= old @position.progress + elapsed * pace
+  claim if old @position.progress < @end() {
+    @position.rested == max(old @position.rested - elapsed * pace, 0)
+  }
 
   // Once the letters are up and her hand is ready, only the end of the bars stops her.
   claim if @is_built() and old @position.rested == 0 {
@@ -235,6 +247,10 @@ pub fn Journey.stage(self, course: Course) -> Stage {
 
   claim (result == :arrived)
     == (course.reaches_land() and @position.hold() == course.holds.size - 1)
+  claim (result == :dangling)
+    == (not course.reaches_land()
+      and course.legs.size > 0
+      and @position.hold() == course.holds.size - 1)
 
   if not @is_at_end() { return :swinging }
   if course.reaches_land() {

@@ -62,6 +62,10 @@ pub fn Trip.start_again(edit self) {
 
 pub fn Trip.advance(edit self, elapsed: u16, pace: u8) {
   claim @has_bars_of(old self) and @journey.clock == old @journey.clock + elapsed
+  claim if old @journey.position.progress < duration(@course) {
+    @journey.position.rested == max(old @journey.position.rested - elapsed * pace, 0)
+  }
+
   claim if @journey.is_built() and old @journey.position.rested == 0 {
     @journey.position.progress
       == min(old @journey.position.progress + elapsed * pace, duration(@course))
@@ -97,6 +101,10 @@ spec fn Trip.is_long_enough(self) -> Bool {
 pub fn Trip.stage(self) -> Stage {
   claim (result == :arrived)
     == (@is_long_enough() and @journey.position.progress == duration(@course))
+  claim (result == :dangling)
+    == (not @is_long_enough()
+      and @course.legs.size > 0
+      and @journey.position.progress == duration(@course))
 
   @journey.stage(@course)
 }
