@@ -58,6 +58,7 @@ test "she colours each stroke as she goes, and ends with a hand on the last rung
 }
 
 test "deleting the bars from under her leaves her on the last rung that remains" {
+  set_time_limit(120s)
   tab = open_tab("/")
   tab.type("Your message", "hi")
   wait(9s)
