@@ -9,21 +9,33 @@ its posters have only been tried in Chromium.
 
     stet run --watch     # serves it at http://127.0.0.1:8080
     stet test            # runs the tests, a few of which need Chromium
-    stet test --scripts  # also saves posters from the built site, and plays them in Chromium
+    stet test --scripts  # also plays saved posters and checks the focus rings, in Chromium
     stet prove           # proves the claims
     stet release         # writes the site to site/dist
+
+## Questions for the owner
+
+- **May extra words stand over land?** An arch or a stack of rows often does, posts and all.
+  Keeping them at sea would take smaller letters, or a much shorter allowance on narrow oceans.
+- **May a word be split between rows?** One that's longer than a row is, with no hyphen. From Europe
+  to Africa, HI GRANDMOTHER becomes HI, GRANDM and OTHER. A hyphen would be a letter that nobody
+  typed, and a wider row would overhang the shores.
+- **Should a closing space count at once?** It counts when the next letter follows, so after a space
+  the card can ask for two more letters when one key will do. The count could allow for it sooner.
 
 ## Using it
 
 Choose where you are and where they are, and type. The numbered buoys show the letters still needed.
-You can pause her, hurry her, move her with the slider, and zoom the chart.
+You can pause her, hurry her, move her with the slider, and zoom the chart. Choosing the other
+end's continent turns the crossing round.
 
 - **Save poster** downloads one SVG file, which loops her whole journey when it's opened in a
   browser. It has no script. A viewer that can't animate SVG gets the journey's last frame, with
   the whale and the demonstrations stopped partway.
 - **Copy link** copies the card's address. The message is always kept there, so the page's host and
   your browser's history can see it.
-- If your device asks for reduced motion, the card shows how each journey ends until you press Play.
+- If your device asks for reduced motion when the card opens, it shows how each journey ends until
+  you press Play or Start again.
 
 ## What was decided
 
@@ -32,7 +44,8 @@ You can pause her, hurry her, move her with the slider, and zoom the chart.
 - There's tubing for A to Z, 0 to 9 and `. , ! ? : ; ' " - + / ( ) & ♥`. Accents are dropped, and
   plain equivalents are used, such as SS for ß and an apostrophe for ´. Any other character is left
   out whole, and the card names it as it was typed. That includes ½ and ², which would read as other
-  numbers. Anything past 80 letters is left out too, and the card says so.
+  numbers. Anything past 80 letters is left out too, and the card says so. It also says when the
+  message box, which holds 240 characters, is full.
 - Each pair of continents has one great-circle route by sea, even if they're neighbours. The Earth is
   turned so that she always goes from left to right. The coasts are freehand.
 - A letter is nearly 400 km tall, and she's taller. So each chart pushes the coasts back from its
@@ -41,8 +54,7 @@ You can pause her, hurry her, move her with the slider, and zoom the chart.
 - Where the land behind a port is too narrow for a gate and a greeter, as in Iceland or Iberia, that
   port's charts enlarge it.
 - Up to about a fifth more letters than are needed make an arch. Any more go in curved rows, joined
-  by switchbacks, so that nothing is ever upside down. A tall stack of rows can stand over land, and
-  the chart zooms out to fit it.
+  by switchbacks, so that nothing is ever upside down. The chart zooms out to fit them.
 
 ## The rules
 
@@ -53,9 +65,9 @@ say nothing of what the page or the poster draws, or of which rule a button call
 - *Proved:* In every pose along the course, one hand is exactly on her current hold, and her hands
   take turns. Whatever is typed or pressed, a letter is all the way up before she reaches for it or
   for the link to it.
-- *Only tested:* Each hold is a rung, within reach of the last. One hand takes hold before the other
-  lets go, and her arms don't stretch. The hand that's drawn is on a rung that's drawn, through
-  edits that bend the route and restack its rows.
+- *Only tested:* Each hold is another rung, within reach of the last. One hand takes hold before the
+  other lets go, and her arms don't stretch. The hand that's drawn is on a rung that's drawn,
+  through edits that bend the route and restack its rows.
 
 **She arrives exactly when the message is long enough.**
 - *Proved:* She has arrived exactly when letters × 400 km covers the distance and she's on the last
@@ -83,7 +95,9 @@ say nothing of what the page or the poster draws, or of which rule a button call
   as far from its end as she was, or at the start of its link if that has become too short. If
   she's past them, she goes back to the end of the last, and if she hadn't set out, she stays at the
   gate. Finishing a journey puts her at its end, with every letter up.
-- *Only tested:* The kept letters don't rise again. The controls and the announcements are right.
+- *Only tested:* The kept letters don't rise again. The controls and the announcements are right,
+  including the ocean that she's above. A reload keeps the card, though one that comes in the middle
+  of very fast typing can miss the last few keys.
 
 **Every letter spans the same ocean.**
 - *Only tested:* From port to port, a span is 400 km on every chart, though a squared coast can be
@@ -93,7 +107,7 @@ say nothing of what the page or the poster draws, or of which rule a button call
 - *Proved:* Breaking into rows loses and reorders no letter, and no row is too wide.
 - *Only tested:* On every crossing and at every length, letters run from left to right, lean by
   under 30°, and don't touch. On sampled messages and tall stacks, the letters, posts, gates,
-  greeter and passenger are drawn inside the frame and clear of the corner signs.
+  greeter and passenger are drawn inside the frame and clear of the signs and the zoom buttons.
 
 **She colours each stroke.**
 - *Only tested:* She goes along all of every stroke, and the colour follows her.
@@ -116,6 +130,7 @@ In site/src:
 - **poster/** writes the sprites as an animated SVG file.
 - **card.stet** keeps the page's one Trip, and the files beside it draw the same sprites on the page.
 
-test/poster.mjs plays saved posters. It's JavaScript, since a page test can't open a saved file.
+test/poster.mjs plays saved posters, and test/focus.mjs checks that each control shows when it has
+the keyboard. They're JavaScript, since a page test can't open a saved file or read the screen.
 
 It uses Stet's look, icons, toasts and extra/zoomable. No other ready-made part fitted.
