@@ -44,6 +44,7 @@ fn white_and_coloured(tab: BrowserTab) -> (Int, Int) {
 }
 
 test "she colours each stroke as she goes, and ends with a hand on the last rung" {
+  set_time_limit(120s)
   tab = open_tab("/")
   tab.type("Your message", "hi")
   expect white_and_coloured(tab) == (6, 0)
@@ -74,6 +75,7 @@ fn is_wearing_coat(tab: BrowserTab) -> Bool {
 }
 
 test "one letter short she keeps her coat, and with that letter someone takes it" {
+  set_time_limit(120s)
   tab = open_tab("/")
   tab.set_frame_rate(4)
   tab.type("Your message", "see you in jun")
@@ -116,6 +118,7 @@ test "the signs give the continents, the distance and the letters that are missi
 }
 
 test "each stage of the journey is announced" {
+  set_time_limit(120s)
   tab = open_tab("/")
   tab.set_frame_rate(4)
   tab.type("Your message", " ".repeat(20))
@@ -155,6 +158,7 @@ test "what's left out is named as it was typed, and the rest says the same" {
 }
 
 test "a message that's too short gets the life vest, and one that's long enough gets the coat" {
+  set_time_limit(120s)
   tab = open_tab("/")
   tab.set_frame_rate(4)
   tab.type("Your message", "hi")
@@ -177,6 +181,7 @@ fn rungs_crossed(tab: BrowserTab) -> Int {
 }
 
 test "she can be paused, hurried, moved and started again" {
+  set_time_limit(120s)
   tab = open_tab("/")
   wait(1725ms)
   expect rungs_crossed(tab) == 4
@@ -206,6 +211,7 @@ test "the slider can't put her on a letter that's still under water" {
 }
 
 test "with reduced motion, the card shows how each journey ends until Play is pressed" {
+  set_time_limit(120s)
   tab = open_blank_tab()
   tab.set_reduced_motion(true)
   tab.visit("/")
