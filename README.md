@@ -13,16 +13,6 @@ its posters have only been tried in Chromium.
     stet prove           # proves the claims
     stet release         # writes the site to site/dist
 
-## Questions for the owner
-
-- **May extra words stand over land?** An arch or a stack of rows often does, posts and all.
-  Keeping them at sea would take smaller letters, or a much shorter allowance on narrow oceans.
-- **May a word be split between rows?** One that's longer than a row is, with no hyphen. From Europe
-  to Africa, HI GRANDMOTHER becomes HI, GRANDM and OTHER. A hyphen would be a letter that nobody
-  typed, and a wider row would overhang the shores.
-- **Should a closing space count at once?** It counts when the next letter follows, so after a space
-  the card can ask for two more letters when one key will do. The count could allow for it sooner.
-
 ## Using it
 
 Choose where you are and where they are, and type. The numbered buoys show the letters still needed.
@@ -40,7 +30,8 @@ end's continent turns the crossing round.
 ## What was decided
 
 - A letter spans 400 km, so a crossing takes from 11 to 43 letters. A digit, a mark, or the space
-  between two words counts as a letter. Other spaces don't count.
+  between two words counts as a letter. Other spaces don't count, so a closing one counts only once
+  a letter follows it. The card counts letters, and not keys.
 - There's tubing for A to Z, 0 to 9 and `. , ! ? : ; ' " - + / ( ) & ♥`. Accents are dropped, and
   plain equivalents are used, such as SS for ß and an apostrophe for ´. Any other character is left
   out whole, and the card names it as it was typed. That includes ½ and ², which would read as other
@@ -55,6 +46,8 @@ end's continent turns the crossing round.
   port's charts enlarge it.
 - Up to about a fifth more letters than are needed make an arch. Any more go in curved rows, joined
   by switchbacks, so that nothing is ever upside down. The chart zooms out to fit them.
+- An arch or a stack of rows may stand over land. The letters keep their size, and the allowance is
+  80 on every ocean.
 
 ## The rules
 

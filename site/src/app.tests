@@ -139,6 +139,14 @@ test "each stage of the journey is announced" {
   expect announced(tab) == ["She has arrived in Lisbon. Someone is there to take her coat."]
 }
 
+test "a closing space counts only once a letter follows it" {
+  tab = open_tab("/?message=SEE YOU SOON!")
+  tab.press("space")
+  expect announced(tab) == ["Type 2 more letters to reach Lisbon."]
+  tab.press("x")
+  expect announced(tab) == ["Your message reaches Lisbon. She is on her way."]
+}
+
 test "the card says what it has had to leave out" {
   tab = open_tab("/")
   tab.type("Your message", "")
