@@ -98,3 +98,20 @@ test "so it does on the gangway, and when the crossing changes under her" {
   tab.click("Start again")
   expect_grip(tab)
 }
+
+fn hyphens(tab: BrowserTab) -> Int { tab.count(css("#ocean [data-name=hyphen]")) }
+
+test "HI GRANDMOTHER has a hyphen for just as long as its second word is split" {
+  tab = open_tab("/?from=europe&to=africa&message=hi grandmother")
+  expect hyphens(tab) == 1
+  expect tab.name_of(css("#ocean")) == "Monkey bars that read: HI GRANDMOTHER"
+  tab.press("backspace")
+  expect hyphens(tab) == 0
+  tab.press("r")
+  expect hyphens(tab) == 1
+
+  tab.type("You are in", "North America")
+  tab.type("They are in", "Europe")
+  expect hyphens(tab) == 0
+  expect tab.texts(css(".announcements p")) == ["Type 1 more letter to reach Lisbon."]
+}

@@ -120,3 +120,13 @@ test "so is one with every letter in it" {
   set_time_limit(120s)
   expect_plain_picture(markup(atlantic(), Message(every_letter)))
 }
+
+fn count_of(text: Str, name: Str) -> Int {
+  attributes(text, "data-name").count(each => each == name)
+}
+
+test "HI GRANDMOTHER's poster has a hyphen, which counts as no letter" {
+  text = markup(Crossing(:europe, :africa), Message("hi grandmother"))
+  expect count_of(text, "hyphen") == 1
+  expect text.contains(">11 letters required. 14 supplied. You are expected.<")
+}
