@@ -4,7 +4,7 @@ import ./chart { Chart, landing }
 import ./crossing { Crossing }
 import ./geometry { Line, Point, distance, point, rotated, rounding }
 import ./message { Message, longest, without_spaces }
-import ./route { Place, Route }
+import ./route { Place, Route, shows_splits }
 
 // No swing is longer than this.
 pub const reach = 50.0
@@ -53,6 +53,7 @@ pub spec fn hold_after(legs: [Leg], count: Int) -> Int {
 pub fn Course.new(chart: Chart, message: Message) -> Course {
   claim result.reaches_land() == (message.letters.size * 400 >= chart.crossing.km)
   claim result.legs.map(leg => leg.place.letter) == without_spaces(message.letters)
+  claim shows_splits(result.legs.map(leg => leg.place), message.letters, message.letters.size)
 
   // The holds begin at one gate, and end at the other or else with the last letter.
   spec last = result.holds.size - 1

@@ -18,6 +18,7 @@ pub data Place {
   foot: Point,
   degrees: F64,
   detour: List<Point> = [],  // The corners that the linking bar goes round on its way here.
+  has_hyphen: Bool = false,  // Its word goes on in the next row.
 }
 
 pub data Route {
@@ -30,9 +31,28 @@ spec fn spells(places: [Place], letters: [Char]) -> Bool {
   places.map(place => place.letter) == without_spaces(letters)
 }
 
+// Each of the first `count` letters has a hyphen exactly when it ends a row, and it and its
+// neighbour in the message are both A to Z.
+pub spec fn shows_splits(places: [Place], letters: [Char], count: Int) -> Bool {
+  every i in 0..count {
+    at = places_before(letters, i)
+    is_in_word = letters[i] is 'A'..='Z' and i + 1 < letters.size and letters[i + 1] is 'A'..='Z'
+    if letters[i] != ' ' {
+      at < places.size and places[at].has_hyphen == (is_in_word and ends_row(places, at))
+    }
+  }
+}
+
+spec fn places_before(letters: [Char], i: Int) -> Int { without_spaces(letters[..i]).size }
+
+spec fn ends_row(places: [Place], at: Int) -> Bool {
+  at + 1 == places.size or not places[at + 1].detour.is_empty()
+}
+
 pub fn Route.new(chart: Chart, message: Message) -> Route {
   claim result.reaches_land == (message.letters.size * 400 >= chart.crossing.km)
   claim spells(result.places, message.letters)
+  claim shows_splits(result.places, message.letters, message.letters.size)
 
   letters = message.letters
   needed = chart.crossing.letters_needed()
