@@ -45,9 +45,13 @@ end's continent turns the crossing round.
 - Where the land behind a port is too narrow for a gate and a greeter, as in Iceland or Iberia, that
   port's charts enlarge it.
 - Up to about a fifth more letters than are needed make an arch. Any more go in curved rows, joined
-  by switchbacks, so that nothing is ever upside down. The chart zooms out to fit them.
+  by switchbacks, so that nothing is ever upside down. The chart zooms out to fit them. From Europe
+  to Africa, 12 or 13 letters make an arch, and 14 make rows.
 - An arch or a stack of rows may stand over land. The letters keep their size, and the allowance is
   80 on every ocean.
+- A word that's longer than a row is split, and the breaks don't follow syllables. A red hyphen
+  shows each break between two of A to Z. There's none at a space, or beside a digit or a mark. It's
+  a sign, like the arrows, so she never holds or colours it, and it counts as no letter.
 
 ## The rules
 

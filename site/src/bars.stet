@@ -42,6 +42,7 @@ view Letter(leg: Leg, index: Int) {
     <Drawn sprite={tubing.letter(leg)}/>
     <Sprites sprites={leg.strokes.map(stroke => tubing.paint(stroke, index, @progress))}/>
     <Drawn sprite={tubing.letter_rungs(leg)}/>
+    if tubing.hyphen(leg) is some(hyphen) { <Drawn sprite={hyphen}/> }
   </Rising>
 }
 

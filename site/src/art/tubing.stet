@@ -1,4 +1,5 @@
 // The letters and the links between them.
+import ../rules/alphabet { letter_height }
 import ../rules/course { Bar, Leg, rungs }
 import ../rules/geometry { Point, point }
 import ../rules/journey { part_crossed }
@@ -8,13 +9,29 @@ import ./sprite { Ink, Shape, Sprite, ellipse, line, polyline }
 pub const clearance = 185.0
 
 const tube_width = 13.0
+const outer_width = tube_width + 7.0
 const paints: List<Ink> = [:yellow, :pink, :green, :orange]
 
 pub fn letter(leg: Leg) -> Sprite {
   path = leg.strokes.map(stroke => polyline(stroke.line.points)).join("")
   Sprite {
     name: "letter",
-    shapes: [line(path, :navy, tube_width + 7.0), line(path, :white, tube_width)],
+    shapes: [line(path, :navy, outer_width), line(path, :white, tube_width)],
+  }
+}
+
+// The sign after a letter whose word goes on in the next row. Like an arrow, it's edged in white.
+pub fn hyphen(leg: Leg) -> Sprite? {
+  claim (result is not none) == leg.place.has_hyphen
+
+  if not leg.place.has_hyphen { return none }
+
+  path = polyline([point(66, -letter_height / 2.0), point(96, -letter_height / 2.0)])
+  Sprite {
+    name: "hyphen",
+    shapes: [line(path, :white, outer_width + 7.0), line(path, :red, outer_width)],
+    at: leg.place.foot,
+    degrees: leg.place.degrees,
   }
 }
 

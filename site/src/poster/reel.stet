@@ -71,7 +71,7 @@ fn bars(chart: Chart, course: Course) -> Text {
     )
     + svg.still(course.legs.map(tubing.post) + links + course.legs.map(tubing.letter))
     + paintwork(course)
-    + svg.still(course.legs.map(tubing.letter_rungs))
+    + svg.still(course.legs.map(tubing.letter_rungs) + course.legs.filter_map(tubing.hyphen))
     + whole_journey(
       course,
       position => passenger.sprites(Pose(course, position), Manner(course, position)),

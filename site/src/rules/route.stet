@@ -3,7 +3,7 @@
 import ./chart { Chart, landing, span }
 import ./geometry { Point, direction, point }
 import ./message { Message, without_spaces }
-import ./rows { balanced_rows }
+import ./rows { Row, balanced_rows }
 
 const row_spacing = 210.0
 const row_bow_degrees = 13.0
@@ -55,6 +55,7 @@ pub fn Route.new(chart: Chart, message: Message) -> Route {
   claim shows_splits(result.places, message.letters, message.letters.size)
 
   letters = message.letters
+  proof places_go_in_order(letters, letters.size)
   needed = chart.crossing.letters_needed()
   if letters.size <= needed {
     straight = Arc { start: point(0, 0), heading: 0, turn: 0 }
@@ -80,7 +81,7 @@ fn arch(chart: Chart, letters: [Char]) -> List<Place> {
 // Each row reads from left to right, below the one before. The first starts at the left edge of the
 // ocean, and the last ends at the landing.
 fn stack(chart: Chart, letters: [Char]) -> List<Place> {
-  claim spells(result, letters)
+  claim spells(result, letters) and shows_splits(result, letters, letters.size)
 
   width = chart.crossing.letters_needed() - 1
   rows = balanced_rows(letters, width)
@@ -88,17 +89,28 @@ fn stack(chart: Chart, letters: [Char]) -> List<Place> {
 
   var places = List<Place>(), last_end = 0.0
   for i, row in rows {
-    invariant spells(places, letters[..if i < rows.size { rows[i].start } else { letters.size }])
+    invariant spells(places, letters[..start_of(rows, i, letters)])
+    invariant shows_splits(places, letters, start_of(rows, i, letters))
 
     arc = lowest.raised(F64(rows.size - 1 - i) * row_spacing)
     start = F64(width - (row.end - row.start)) * span * F64(i) / F64(rows.size - 1)
     var in_row = arc.places(letters[row.start..row.end], start)
     in_row[0].detour = if i == 0 { lead_in(arc) } else { switchback(arc, last_end, start) }
+    in_row[in_row.size - 1].has_hyphen = is_mid_word(letters, row.end)
+    proof row_shows_split(places, in_row, letters, row)
     places.append(in_row)
     last_end = start + F64(row.end - row.start) * span
   }
 
   places
+}
+
+spec fn start_of(rows: [Row], i: Int, letters: [Char]) -> Int {
+  if i < rows.size { rows[i].start } else { letters.size }
+}
+
+fn is_mid_word(letters: [Char], end: Size) -> Bool {
+  end < letters.size and letters[end - 1] is 'A'..='Z' and letters[end] is 'A'..='Z'
 }
 
 // The rows climb a little toward the landing, which brings the first one down toward the departure.
@@ -131,6 +143,7 @@ fn Arc.raised(self, height: F64) -> Arc { Arc { ..self, start: @start - point(0,
 
 fn Arc.places(self, letters: [Char], start: F64) -> List<Place> {
   claim spells(result, letters)
+  claim every place in result { place.detour.is_empty() and not place.has_hyphen }
 
   var places = List<Place>()
   for i, letter in letters {
@@ -156,4 +169,34 @@ fn half_angle(ratio: F64) -> F64 {
   }
 
   low
+}
+
+proof fn row_shows_split(above: [Place], in_row: [Place], letters: [Char], row: Row) {
+  require row.start < row.end <= letters.size, shows_splits(above, letters, row.start)
+  require above.size == places_before(letters, row.start)
+  require in_row.size >= 1, above.size + in_row.size == places_before(letters, row.end)
+  require every i in 0..in_row.size {
+    in_row[i].detour.is_empty() == (i > 0)
+      and in_row[i].has_hyphen == (i == in_row.size - 1 and is_mid_word(letters, row.end))
+  }
+
+  claim shows_splits(above + in_row, letters, row.end)
+
+  places_go_in_order(letters, row.end)
+}
+
+// Each letter that isn't a space takes the next place.
+proof fn places_go_in_order(letters: [Char], end: Int) {
+  require 0 <= end <= letters.size
+
+  claim every i in 0..end {
+    places_before(letters, i + 1)
+      == places_before(letters, i) + (if letters[i] == ' ' { 0 } else { 1 })
+  }
+
+  claim every j in 0..=end {
+    every i in 0..=j { places_before(letters, i) <= places_before(letters, j) }
+  }
+
+  if end > 0 { places_go_in_order(letters, end - 1) }
 }

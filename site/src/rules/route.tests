@@ -1,6 +1,6 @@
 import random
 import ./alphabet { every_letter, letter_box }
-import ./crossing { atlantic, every_crossing }
+import ./crossing { Crossing, atlantic, every_crossing }
 import ./geometry { distance, rotated }
 
 // A message of any length up to the limit, with words of any length up to 20.
@@ -81,3 +81,29 @@ test "every length of message is readable on every crossing" {
 test "any words are readable on any crossing" (seed: u32) {
   expect_readable(sample_chart(seed), sample_message(seed))
 }
+
+// The rows from Europe to Africa, without their spaces, and with "~" for a red hyphen.
+fn rows_to_africa(typed: Str) -> Text {
+  var text = ""
+  for i, place in Route(Chart(Crossing(:europe, :africa)), Message(typed)).places {
+    if i > 0 and not place.detour.is_empty() { text.add(" / ") }
+    text.push_char(place.letter)
+    if place.has_hyphen { text.add("~") }
+  }
+
+  text
+}
+
+test rows_to_africa {
+  "hi grandmother"   => "HI / GRANDM~ / OTHER"
+  "hi grandmothe"    => "HIGRANDMOTHE"  // These 13 letters make an arch.
+  "hey grandmothe"   => "HEY / GRANDMOTHE"
+  "hi grandmöther"   => "HI / GRANDM~ / OTHER"
+  "hi great-uncle"   => "HI / GREAT- / UNCLE"
+  "hi mother-to-b"   => "HI / MOTHER / -TO-B"
+  "call 01234567890" => "CALL / 012345 / 67890"
+  "on flight12345"   => "ON / FLIGHT / 12345"
+  "on 123456north"   => "ON / 123456 / NORTH"
+}
+
+expect rows_to_africa("a".repeat(80)) == "AAAAAAAAAA~ / ".repeat(7) + "AAAAAAAAAA"
