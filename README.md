@@ -106,6 +106,12 @@ say nothing of what the page or the poster draws, or of which rule a button call
   under 30°, and don't touch. On sampled messages and tall stacks, the letters, posts, gates,
   greeter and passenger are drawn inside the frame and clear of the signs and the zoom buttons.
 
+**There's a red hyphen at every break between two letters of a word, and nowhere else.**
+- *Proved:* A letter of the course has a hyphen exactly when it ends a row, and it and the message's
+  next character are both A to Z.
+- *Only tested:* It rises and leans with its letter, stays inside the frame, and touches no letter,
+  link, sign or zoom button. The chart, the close-up and the poster show it alike.
+
 **She colours each stroke.**
 - *Only tested:* She goes along all of every stroke, and the colour follows her.
 

@@ -1,6 +1,10 @@
 import test_tabs { css, open_tab, wait, BrowserTab }
-import ./art/tracing { numbers, rung_middles }
+import ./art/tracing { boxes, numbers, rung_middles }
+import ./rules/chart { Chart }
+import ./rules/course { Course }
+import ./rules/crossing { Crossing }
 import ./rules/geometry { Point, distance }
+import ./rules/message { Message }
 
 with test_tabs
 
@@ -114,4 +118,55 @@ test "HI GRANDMOTHER has a hyphen for just as long as its second word is split" 
   tab.type("They are in", "Europe")
   expect hyphens(tab) == 0
   expect tab.texts(css(".announcements p")) == ["Type 1 more letter to reach Lisbon."]
+}
+
+test "a hyphen rises with its letter, and the letter's window shows all of it" {
+  tab = open_tab("/?from=europe&to=africa&message=hi grandmother")
+  window = "#ocean > svg:has([data-name=hyphen])"
+  [left, top, width, height] = numbers(attribute(tab, window, "viewBox")) else panic("it's a box")
+  air = Area { left, top, width, height }
+
+  m = Course(Chart(Crossing(:europe, :africa)), Message("hi grandmother")).legs[7]
+  box = boxes(tubing.hyphen(m) else panic("the M ends its row"))[0]
+  rising = "{window} > .rising:has([data-name=hyphen])"
+  expect attribute(tab, "{rising} [data-name=letter] > :last-child", "d")
+    == tubing.letter(m).shapes[0].path
+  expect not air.has(box.at(0, 0) + shift(tab, rising))
+  wait(2s)
+  expect shift(tab, rising) == point(0, 0) and air.has(box.at(0, 0)) and air.has(box.at(1, 1))
+}
+
+test "the chart, the close-up and the poster have the same hyphen" {
+  set_time_limit(120s)
+  tab = open_tab("/?from=europe&to=africa&message=hi grandmother")
+  tab.set_frame_rate(4)
+  wait(2s)
+  tab.type("Rungs crossed", "90")
+  tab.click("Save poster")
+
+  // The poster's close-up is another view of these bars.
+  poster = tab.downloads()[0].text()
+  bars = poster.cut_text(`<g id="bars">`).1 else panic("a poster has bars")
+  for picture in [main_picture, close_up] {
+    hyphen = "{picture} [data-name=hyphen]"
+    turned = attribute(tab, hyphen, "transform")
+      .replace(" scale(1)", "")
+      .replace(" rotate", `"><g transform="rotate`)
+    path = attribute(tab, "{hyphen} > [stroke='#e5281e']", "d")
+
+    // There's no animation in this, so any viewer shows it.
+    expect bars.contains(`"hyphen" opacity="1"><g transform="` + turned + `"><path d="` + path)
+  }
+}
+
+test "a typed hyphen is tubing that she colours, and gets no red one" {
+  set_time_limit(120s)
+  tab = open_tab("/?from=europe&to=africa&message=hi great-uncle")
+  tab.set_frame_rate(4)
+  wait(2s)
+  tab.type("Rungs crossed", attribute(tab, "input[type=range]", "max"))
+  expect hyphens(tab) == 0 and tab.count(css("#ocean [data-name=letter]")) == 13
+
+  // HI has 6 strokes, GREAT has 9, and UNCLE has 6.
+  expect tab.count(css("#ocean [data-name=paint] path[stroke-dashoffset='0']")) == 22
 }

@@ -5,6 +5,8 @@ import ./bars { Bars }
 import ./card
 import ./picture { Sprites }
 
+const close_up_range = 330.0
+
 pub view Insets() {
   <ol class="insets">
     for i, inset in demonstrations.insets(card.course) key i {
@@ -27,7 +29,7 @@ view Demonstration(inset: Inset) {
 // All of this moves at every frame, so it leaves out the letters that are too far off to be seen.
 view CloseUp() {
   live shift = close_up_shift(card.course, card.position.progress)
-  live legs = card.course.legs_near(card.course.holds[card.hold], 330)
+  live legs = card.course.legs_near(card.course.holds[card.hold], close_up_range)
 
   <g transform="translate({coordinates(@shift)}) scale({close_up_scale})"><Bars legs={@legs}/></g>
 }

@@ -1,4 +1,4 @@
-import test_tabs { css, open_tab }
+import test_tabs { css, open_tab, wait }
 import ./art/map { zoom_corner }
 import ./rules/geometry { point }
 
@@ -21,5 +21,25 @@ test "at any width, the zoom buttons are off the chart or in the corner that's k
     (chart, buttons) = (tab.bounding_box(css("#ocean")), tab.bounding_box(css(".zoomable-buttons")))
     top_left = point(buttons.x - chart.x, buttons.y - chart.y) * (1000.0 / chart.width)
     expect (width, not buttons.overlaps(chart) or zoom_corner.has(top_left)) == (width, true)
+  }
+}
+
+test "80 As have seven hyphens in full view, on a phone and in a wide window" {
+  set_time_limit(120s)
+  tab = open_tab("/?from=europe&to=africa&message={"a".repeat(80)}")
+  tab.set_frame_rate(4)
+  wait(6s)
+  signs = ["continent", "key", "notice", "arrow"].map(name => "#ocean [data-name={name}]")
+  for width in [390, 1600] {
+    tab.resize(width, 900)
+    chart = tab.bounding_box(css("#ocean"))
+    others = tab.bounding_boxes(css("{signs.join(", ")}, .zoomable-buttons"))
+    hyphens = tab.bounding_boxes(css("#ocean [data-name=hyphen]"))
+    expect hyphens.size == 7 and others.size == 7
+    for hyphen in hyphens {
+      expect chart.x < hyphen.x < chart.x + chart.width - hyphen.width
+      expect chart.y < hyphen.y < chart.y + chart.height - hyphen.height
+      expect not others.any(other => other.overlaps(hyphen))
+    }
   }
 }

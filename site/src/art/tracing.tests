@@ -67,7 +67,7 @@ pub fn Coast.is_touched_by(self, tube: Shape) -> Bool {
 }
 
 // How near the line from a to b comes to the one from c to d.
-fn gap(a: Point, b: Point, c: Point, d: Point) -> F64 {
+pub fn gap(a: Point, b: Point, c: Point, d: Point) -> F64 {
   if are_on_either_side(a, b, c, d) and are_on_either_side(c, d, a, b) { return 0.0 }
   min(
     min(distance_to(a, c, d), distance_to(b, c, d)),

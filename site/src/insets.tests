@@ -1,0 +1,27 @@
+import ./art/tracing { boxes }
+import ./art/tubing
+import ./rules/chart { Chart }
+import ./rules/course { Course }
+import ./rules/crossing { every_crossing }
+import ./rules/geometry { Area }
+import ./rules/journey { duration, swing_time }
+import ./rules/message { Message }
+
+// An I's rungs are the furthest from its hyphen.
+test "the close-up never leaves out a hyphen that's within its view" {
+  set_time_limit(120s)
+  for crossing in every_crossing() {
+    course = Course(Chart(crossing), Message("I".repeat(63)))
+    for i, leg in course.legs {
+      hyphen = tubing.hyphen(leg) else continue
+      box = boxes(hyphen)[0]
+      for progress in 0..=duration(course) by 83 {
+        shift = close_up_shift(course, progress)
+        corners = [box.at(0, 0), box.at(1, 1)].map(corner => corner * close_up_scale + shift)
+        if inset_area.overlaps(Area.around(corners)) {
+          expect course.legs_near(course.holds[progress / swing_time], close_up_range).has(i)
+        }
+      }
+    }
+  }
+}
