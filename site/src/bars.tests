@@ -170,3 +170,11 @@ test "a typed hyphen is tubing that she colours, and gets no red one" {
   // HI has 6 strokes, GREAT has 9, and UNCLE has 6.
   expect tab.count(css("#ocean [data-name=paint] path[stroke-dashoffset='0']")) == 22
 }
+
+test "the last post of MISS U MUM. has a footing on Iceland, and the other eight have ripples" {
+  tab = open_tab("/?from=africa&to=europe&message=miss u mum.")
+  (ripple, footing) = ("[data-name=post] > [stroke='#ffffff']", "[data-name=footing]")
+  expect tab.count(css("#ocean [data-name=post]")) == 9
+  expect (tab.count(css("#ocean {ripple}")), tab.count(css("#ocean {footing}"))) == (8, 1)
+  expect tab.count(css("#ocean > svg:has({ripple}):has(~ svg {footing})")) == 8
+}

@@ -130,3 +130,10 @@ test "HI GRANDMOTHER's poster has a hyphen, which counts as no letter" {
   expect count_of(text, "hyphen") == 1
   expect text.contains(">11 letters required. 14 supplied. You are expected.<")
 }
+
+test "the poster of MISS U MUM. has eight posts with ripples, and then one with a footing" {
+  text = markup(Crossing(:africa, :europe), Message("miss u mum."))
+  posts = text.cut_text(`data-name="link"`).0.split_text(`data-name="post"`).list()[1..]
+  feet = posts.map(post => (attributes(post, "stroke").has("#ffffff"), count_of(post, "footing")))
+  expect feet == List.filled(8, (true, 0)) + [(false, 1)]
+}
