@@ -17,7 +17,9 @@ pub fn lines_of(path: Str) -> List<List<Point>> {
 // Each straight piece of a continent's coasts, islands included.
 pub data Coast { edges: List<(Point, Point)> }
 
-pub fn Coast.new(chart: Chart, continent: Continent) -> Coast {
+pub fn Coast.new(chart: Chart, continent: Continent) -> Coast { Coast.of(chart, [continent]) }
+
+pub fn Coast.of(chart: Chart, continents: [Continent]) -> Coast {
   picture = map.sprites(chart, Area { left: 0, top: 0, width: 1000, height: 600 })
   fills = picture
     .filter(sprite => sprite.name == "land")
@@ -25,7 +27,7 @@ pub fn Coast.new(chart: Chart, continent: Continent) -> Coast {
 
   var edges = List<(Point, Point)>()
   for i, land in chart.lands {
-    if land.continent != continent { continue }
+    if not continents.has(land.continent) { continue }
     outline = lines_of(fills[i].path)[0]
     for j, spot in outline { edges.push((spot, outline[(j + 1) % outline.size])) }
   }

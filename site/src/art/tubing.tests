@@ -8,7 +8,7 @@ import ../rules/message { Message }
 import ../rules/pose { Pose }
 import ../rules/route { sample_chart, sample_message }
 import ./passenger { Manner }
-import ./tracing { Coast, boxes }
+import ./tracing { Coast, boxes, distance_to }
 
 fn far_coast(chart: Chart) -> Coast { Coast(chart, chart.crossing.to).between(-150, 50) }
 
@@ -104,4 +104,43 @@ test "DEAR MUM leaves her above the Indian Ocean, and not in Somalia" {
 test "SEE YOU IN JUNE is 22 letters short of Samoa, and doesn't end on Alaska" {
   chart = Chart(Crossing(:europe, :oceania))
   expect not ends_ashore(chart, Coast(chart, :north_america), "see you in june")
+}
+
+// The foot of each post that isn't drawn as it should be for what's under it.
+fn wrong_feet(chart: Chart, land: Coast, message: Message) -> List<Point> {
+  var wrong = List<Point>()
+  for leg in Course(chart, message).legs {
+    drawn = [post(leg)]
+    foot = post_ends(leg).1
+    has_ripple = drawn.any(sprite => sprite.shapes.any(shape => shape.stroke == :white))
+    has_footing = drawn.any(sprite => sprite.opacity == 1.0 and sprite.shapes[0].fill != :clear)
+
+    // A path is written to the nearest tenth, so a foot that's on the coastline may have either.
+    is_right =
+      has_footing == land.has(foot) or land.edges.any(((a, b)) => distance_to(foot, a, b) < 0.1)
+    if has_ripple == has_footing or not is_right { wrong.push(foot) }
+  }
+
+  wrong
+}
+
+test "on every crossing, a post has a footing on the land that's drawn, and a ripple at sea" {
+  set_time_limit(120s)
+  var wrong = List<Text>()
+  for crossing in every_crossing() {
+    chart = Chart(crossing)
+    land = Coast.of(chart, Continent.all)
+    for size in crossing.letters_needed()..=80 by 3 {
+      if not wrong_feet(chart, land, Message("A".repeat(size))).is_empty() {
+        wrong.push(describe(crossing, "{size} letters"))
+      }
+    }
+  }
+
+  expect wrong == []
+}
+
+test "under any words, a post has a footing on land, and a ripple at sea" (seed: u32) {
+  chart = sample_chart(seed)
+  expect wrong_feet(chart, Coast.of(chart, Continent.all), sample_message(seed)) == []
 }
