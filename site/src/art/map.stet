@@ -1,8 +1,8 @@
 // The sea and the land.
-import ../rules/chart { Chart, Land }
+import ../rules/chart { Chart }
 import ../rules/continents { Continent }
 import ../rules/course { Course, arrival_gate }
-import ../rules/geometry { Area, Line, point }
+import ../rules/geometry { Area, point }
 import ./sprite { Ink, Shape, Sprite, coordinates, flat, line, polygon, rectangle }
 import ./tubing
 
@@ -57,19 +57,13 @@ fn hides_a_sign(taken: [Area], frame: Area) -> Bool {
 pub fn unit(frame: Area) -> F64 { frame.width / 1000.0 }
 
 pub fn sprites(chart: Chart, frame: Area) -> List<Sprite> {
-  lands = chart.lands.map(land => flat(coast(land), colour(chart, land.continent)))
+  lands = chart.lands.map(land => flat(polygon(land.coast), colour(chart, land.continent)))
   shallows = lands.map(land => line(land.path, :shallows, 16.0 * unit(frame)))
   [
     Sprite { name: "sea", shapes: [flat(rectangle(frame), :sea)] },
     Sprite { name: "waves", shapes: [waves()], at: frame.at(0, 0), scale: unit(frame) },
     Sprite { name: "land", shapes: shallows + lands },
   ]
-}
-
-// A safety card has no sharp corners.
-fn coast(land: Land) -> Text {
-  seam = land.coast[0].mix(land.coast[land.coast.size - 1], 0.5)
-  polygon(Line.rounded([seam] + land.coast + [seam], 20).points)
 }
 
 pub fn colour(chart: Chart, continent: Continent) -> Ink {

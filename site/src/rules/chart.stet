@@ -5,7 +5,7 @@ import ./channel { Channel }
 import ./coastlines { landmasses }
 import ./continents { Continent, enlargement }
 import ./crossing { Crossing, earth_radius_km, globe_point, km_per_letter, on_globe }
-import ./geometry { Point, distance, point }
+import ./geometry { Line, Point, distance, point }
 
 // How much of the chart one letter takes, on every crossing.
 pub const span = 100.0
@@ -31,6 +31,7 @@ const lens_rim = 1000.0
 // A route starts at (0, 0), and one that's long enough ends here.
 pub fn landing(crossing: Crossing) -> Point { point(F64(crossing.letters_needed()) * span, 0) }
 
+// The coast is the very line that's drawn, so that the rules and the picture agree on what's land.
 pub data Land { continent: Continent, coast: List<Point> }
 
 pub data Chart {
@@ -53,11 +54,17 @@ pub fn Chart.new(crossing: Crossing) -> Chart {
         else => channel.cleared(flat)
       }
 
-      lands.push(Land { continent: landmass.continent, coast: outline })
+      lands.push(Land { continent: landmass.continent, coast: rounded(outline) })
     }
   }
 
   Chart { crossing, lands, north: projection.right.z.atan2(projection.up.z).to_degrees() }
+}
+
+// A safety card has no sharp corners.
+fn rounded(outline: [Point]) -> List<Point> {
+  seam = outline[0].mix(outline[outline.size - 1], 0.5)
+  Line.rounded([seam] + outline + [seam], 20).points
 }
 
 // Returns none for a spot that's at sea.
