@@ -52,6 +52,8 @@ end's continent turns the crossing round.
 - A word that's longer than a row is split, and the breaks don't follow syllables. A red hyphen
   shows each break between two of A to Z. There's none at a space, or beside a digit or a mark. It's
   a sign, like the arrows, so she never holds or colours it, and it counts as no letter.
+- A post has a footing if its foot is on land, and a ripple if that's at sea, where the ripple may
+  lap a nearby shore.
 
 ## The rules
 

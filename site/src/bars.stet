@@ -16,7 +16,7 @@ pub view Bars(legs: [Int]) {
   <Sprites sprites={shores.gates(card.crossing)}/>
   <Sprites sprites={shores.greeter(card.crossing, @time_ashore)}/>
   for i in legs {
-    <Rising index={i}><Drawn sprite={tubing.post(card.course.legs[i])}/></Rising>
+    <Rising index={i}><Sprites sprites={tubing.post(card.chart, card.course.legs[i])}/></Rising>
   }
   for i in legs {
     <Fitted index={i}><Drawn sprite={tubing.link(card.course.legs[i].link)}/></Fitted>

@@ -21,7 +21,7 @@ pub const zoom_corner = Area { left: 830, top: 535, width: 170, height: 65 }
 // All that's built, and the passenger as she is twice in each swing.
 fn on_the_bars(chart: Chart, course: Course) -> List<Sprite> {
   var drawn = shores.gates(chart.crossing) + shores.greeter(chart.crossing, 0)
-  for leg in course.legs { drawn.extend([tubing.letter(leg), tubing.post(leg)]) }
+  for leg in course.legs { drawn.append([tubing.letter(leg)] + tubing.post(chart, leg)) }
   for progress in 0..=duration(course) by 125 {
     drawn.append(passenger.sprites(Pose(course, Position { progress }), Manner {}))
   }

@@ -1,9 +1,10 @@
 // The letters and the links between them.
 import ../rules/alphabet { letter_height }
+import ../rules/chart { Chart }
 import ../rules/course { Bar, Leg, rungs }
 import ../rules/geometry { Point, point }
 import ../rules/journey { part_crossed }
-import ./sprite { Ink, Shape, Sprite, ellipse, line, polyline }
+import ./sprite { Ink, Shape, Sprite, ellipse, flat, line, polyline }
 
 // How far the sea is below the foot of a letter. She clears it by the length of a sensible shoe.
 pub const clearance = 185.0
@@ -52,11 +53,18 @@ pub fn link(bar: Bar) -> Sprite {
   Sprite { name: "link", shapes }
 }
 
-// The post that holds a letter up, from the rung where she gets on.
-pub fn post(leg: Leg) -> Sprite {
+// The post that holds a letter up, from the rung where she gets on. It has a ripple at sea, and a
+// footing on land.
+pub fn post(chart: Chart, leg: Leg) -> List<Sprite> {
   (top, foot) = post_ends(leg)
-  shapes = [line(ellipse(foot.x, foot.y, 17, 5), :white, 3), line(polyline([top, foot]), :deep, 6)]
-  Sprite { name: "post", shapes, opacity: 0.55 }
+  pole = Sprite { name: "post", shapes: [line(polyline([top, foot]), :deep, 6)], opacity: 0.55 }
+  if chart.continent_at(foot) is none {
+    ripple = line(ellipse(foot.x, foot.y, 17, 5), :white, 3)
+    [Sprite { ..pole, shapes: [ripple] + pole.shapes }]
+  } else {
+    // Among the letters of the row below, a darker footing would pass for a full stop.
+    [pole, Sprite { name: "footing", shapes: [flat("M-9 -7H9L14 6H-14Z", :camel)], at: foot }]
+  }
 }
 
 pub fn post_ends(leg: Leg) -> (Point, Point) {

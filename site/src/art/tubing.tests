@@ -1,5 +1,4 @@
 import ../rules/alphabet { every_letter }
-import ../rules/chart { Chart }
 import ../rules/continents { Continent }
 import ../rules/course { Course }
 import ../rules/crossing { Crossing, every_crossing }
@@ -110,7 +109,7 @@ test "SEE YOU IN JUNE is 22 letters short of Samoa, and doesn't end on Alaska" {
 fn wrong_feet(chart: Chart, land: Coast, message: Message) -> List<Point> {
   var wrong = List<Point>()
   for leg in Course(chart, message).legs {
-    drawn = [post(leg)]
+    drawn = post(chart, leg)
     foot = post_ends(leg).1
     has_ripple = drawn.any(sprite => sprite.shapes.any(shape => shape.stroke == :white))
     has_footing = drawn.any(sprite => sprite.opacity == 1.0 and sprite.shapes[0].fill != :clear)

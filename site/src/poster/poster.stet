@@ -29,7 +29,7 @@ pub fn markup(crossing: Crossing, message: Message) -> Text {
   content.add(svg.still([
     heading(crossing),
     arrow(point(655, 374), 0, length: 80, scale: 1.4),
-    footing(crossing, message),
+    footer(crossing, message),
   ]))
   content.add(panel(main_panel, frame, reel.ocean(chart, course, frame, missing)))
   for i, inset in demonstrations.insets(course) {
@@ -89,7 +89,7 @@ fn heading(crossing: Crossing) -> Sprite {
   }
 }
 
-fn footing(crossing: Crossing, message: Message) -> Sprite {
+fn footer(crossing: Crossing, message: Message) -> Sprite {
   tally = "{crossing.letters_needed()} letters required. {message.letters.size} supplied."
   verdict = if crossing.letters_missing(message.letters.size) == 0 {
     "You are expected."
@@ -98,7 +98,7 @@ fn footing(crossing: Crossing, message: Message) -> Sprite {
   }
 
   Sprite {
-    name: "footing",
+    name: "footer",
     labels: [
       Label { text: "{tally} {verdict}", at: point(600, 1400), size: 34 },
       Label {

@@ -61,6 +61,7 @@ pub fn demonstration(inset: Inset, chart: Chart, course: Course) -> Text {
 }
 
 fn bars(chart: Chart, course: Course) -> Text {
+  posts = course.legs.flat_map(leg => tubing.post(chart, leg))
   var links = course.legs.map(leg => tubing.link(leg.link))
   if course.gangway is some(gangway) { links.push(tubing.link(gangway)) }
 
@@ -69,7 +70,7 @@ fn bars(chart: Chart, course: Course) -> Text {
       course,
       position => shores.greeter(chart.crossing, shores.time_ashore(course, position)),
     )
-    + svg.still(course.legs.map(tubing.post) + links + course.legs.map(tubing.letter))
+    + svg.still(posts + links + course.legs.map(tubing.letter))
     + paintwork(course)
     + svg.still(course.legs.map(tubing.letter_rungs) + course.legs.filter_map(tubing.hyphen))
     + whole_journey(
