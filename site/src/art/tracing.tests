@@ -3,7 +3,7 @@ import ../rules/chart { Chart }
 import ../rules/continents { Continent }
 import ../rules/geometry { Area, Point, distance, point, rotated }
 import ./map
-import ./sprite { Shape, Sprite }
+import ./sprite { Shape, Sprite, rectangle }
 
 pub fn numbers(text: Str) -> List<F64> {
   text.words().list().map(word => word.to_float() else panic("this is a list of numbers"))
@@ -68,6 +68,11 @@ pub fn Coast.is_touched_by(self, tube: Shape) -> Bool {
   false
 }
 
+// Whether there's land under the box's outline, or an island within it.
+pub fn Coast.is_in(self, box: Area) -> Bool {
+  @is_touched_by(Shape { path: rectangle(box) }) or @edges.any(((a, _)) => box.has(a))
+}
+
 // How near the line from a to b comes to the one from c to d.
 pub fn gap(a: Point, b: Point, c: Point, d: Point) -> F64 {
   if are_on_either_side(a, b, c, d) and are_on_either_side(c, d, a, b) { return 0.0 }
@@ -116,6 +121,8 @@ fn outer_points(path: Str) -> List<Point> {
       'V' => points.push(point(here.x, values[0]))
       'h' => points.push(here + point(values[0], 0))
       'v' => points.push(here + point(0, values[0]))
+      'q' => points.append(paired(values).map(step => here + step))
+      't' => points.extend([here * 2.0 - points[points.size - 2], here + paired(values)[0]])
       'A' => {
         // Every arc on the card is half of an ellipse.
         (radii, to) = (point(values[0], values[1]), point(values[5], values[6]))

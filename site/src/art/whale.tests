@@ -1,6 +1,9 @@
+import ../rules/continents { Continent }
 import ../rules/course { across_atlantic }
-import ../rules/crossing { atlantic }
+import ../rules/crossing { Crossing, atlantic }
+import ../rules/message { Message }
 import ./map { framing }
+import ./tracing { Coast, boxes }
 
 fn depth(typed: Str) -> F64? {
   (chart, course) = (Chart(atlantic()), across_atlantic(typed))
@@ -10,4 +13,19 @@ fn depth(typed: Str) -> F64? {
 test "the whale moves out of the way of a route that sags toward it" {
   expect depth("hi") is some(y) and 190.0 < y < 450.0
   expect depth("put the kettle on") is some(moved) and (moved < -100.0 or moved > 550.0)
+}
+
+// A box round the whale, its spout and its wake through all of its drift, if the chart has one.
+fn range(chart: Chart, message: Message) -> Area? {
+  course = Course(chart, message)
+  frame = framing(chart, course)
+  spot = try home(chart, course, frame)
+  drawn = List.filled_by(24, i => F64(i) / 24.0).flat_map(phase => on_chart(spot, frame, phase))
+  Area.around(drawn.flat_map(boxes).flat_map(box => [box.at(0, 0), box.at(1, 1)]))
+}
+
+test "MISS U MUM. has a whale, which keeps off Ireland" {
+  chart = Chart(Crossing(:africa, :europe))
+  box = range(chart, Message("miss u mum.")) else panic("there's room for a whale")
+  expect not Coast.of(chart, Continent.all).is_in(box)
 }
