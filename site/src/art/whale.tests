@@ -1,7 +1,8 @@
 import ../rules/continents { Continent }
 import ../rules/course { across_atlantic }
-import ../rules/crossing { Crossing, atlantic }
+import ../rules/crossing { Crossing, atlantic, every_crossing }
 import ../rules/message { Message }
+import ../rules/route { sample_chart, sample_message }
 import ./map { framing }
 import ./tracing { Coast, boxes }
 
@@ -27,5 +28,27 @@ fn range(chart: Chart, message: Message) -> Area? {
 test "MISS U MUM. has a whale, which keeps off Ireland" {
   chart = Chart(Crossing(:africa, :europe))
   box = range(chart, Message("miss u mum.")) else panic("there's room for a whale")
+  expect not Coast.of(chart, Continent.all).is_in(box)
+}
+
+test "on every crossing and at every length, all of the whale stays at sea as it drifts" {
+  set_time_limit(240s)
+  var beached = List<(Continent, Continent, Int)>()
+  for crossing in every_crossing() {
+    chart = Chart(crossing)
+    land = Coast.of(chart, Continent.all)
+    for size in 0..=80 {
+      if range(chart, Message("L".repeat(size))) is some(box) and land.is_in(box) {
+        beached.push((crossing.from, crossing.to, size))
+      }
+    }
+  }
+
+  expect beached == []
+}
+
+test "the whale stays at sea whatever the words are" (seed: u32) {
+  chart = sample_chart(seed)
+  box = range(chart, sample_message(seed)) else return
   expect not Coast.of(chart, Continent.all).is_in(box)
 }
