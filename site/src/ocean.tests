@@ -43,3 +43,15 @@ test "80 As have seven hyphens in full view, on a phone and in a wide window" {
     }
   }
 }
+
+test "the page and the poster have the same whale, in the water between Ireland and Iceland" {
+  tab = open_tab("/?from=africa&to=europe&message=miss u mum.")
+  placement = tab.attribute(css("#ocean [data-name=whale]"), "transform") else panic("it's placed")
+  expect placement.starts_with("translate(852.9 307.3)")
+
+  tab.click("Save poster")
+  poster = tab.downloads()[0].text()
+  drift =
+    poster.cut_text(`id="bars"`).0.cut_text(`data-name="whale"`).1 else panic("it has a whale")
+  expect drift.contains(`values="852.9 307.3;`)
+}

@@ -44,16 +44,11 @@ pub fn home(chart: Chart, course: Course, frame: Area) -> Point? {
       spot = frame.at(across, down)
       room =
         Area.centred(spot - point(0, 15) * unit(frame), 130.0 * unit(frame), 60.0 * unit(frame))
-      if is_at_sea(chart, room) and is_clear_of(course, room) { return spot }
+      if is_clear_of(course, room) and chart.is_open_water(room) { return spot }
     }
   }
 
   none
-}
-
-fn is_at_sea(chart: Chart, room: Area) -> Bool {
-  parts = [0.0, 0.5, 1.0]
-  parts.all(across => parts.all(down => chart.continent_at(room.at(across, down)) is none))
 }
 
 // She hangs a good way below each rung.

@@ -5,7 +5,7 @@ import ./channel { Channel }
 import ./coastlines { landmasses }
 import ./continents { Continent, enlargement }
 import ./crossing { Crossing, earth_radius_km, globe_point, km_per_letter, on_globe }
-import ./geometry { Line, Point, distance, point }
+import ./geometry { Area, Line, Point, distance, point }
 
 // How much of the chart one letter takes, on every crossing.
 pub const span = 100.0
@@ -72,6 +72,11 @@ pub fn Chart.continent_at(self, spot: Point) -> Continent? {
   @lands.first_where(land => land.has(spot))?.continent
 }
 
+// Whether all of this area is at sea, with no headland or island in it.
+pub fn Chart.is_open_water(self, area: Area) -> Bool {
+  @continent_at(area.at(0, 0)) is none and not @lands.any(land => land.has_coast_in(area))
+}
+
 // The side of the crossing that has more water, which is -1 for the top and 1 for the bottom.
 pub fn Chart.open_side(self) -> F64 {
   width = landing(@crossing).x
@@ -96,6 +101,14 @@ fn Land.has(self, spot: Point) -> Bool {
   }
 
   is_inside
+}
+
+fn Land.has_coast_in(self, area: Area) -> Bool {
+  for i, spot in @coast {
+    if area.meets(spot, @coast[(i + 1) % @coast.size]) { return true }
+  }
+
+  false
 }
 
 // This is the azimuthal equidistant projection, centred on the middle of the crossing, with a lens

@@ -124,3 +124,12 @@ pub fn Area.overlaps(self, other: Area) -> Bool {
   max(@left, other.left) <= min(@left + @width, other.left + other.width)
     and max(@top, other.top) <= min(@top + @height, other.top + other.height)
 }
+
+// Whether any of the straight line between these two points is in the area.
+pub fn Area.meets(self, from: Point, to: Point) -> Bool {
+  if not @overlaps(Area.around([from, to])) { return false }
+
+  sides =
+    [@at(0, 0), @at(1, 0), @at(0, 1), @at(1, 1)].map(corner => (to - from).cross(corner - from))
+  sides.any(side => side <= 0.0) and sides.any(side => side >= 0.0)
+}
