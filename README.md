@@ -54,6 +54,8 @@ end's continent turns the crossing round.
   a sign, like the arrows, so she never holds or colours it, and it counts as no letter.
 - A post has a footing if its foot is on land, and a ripple if that's at sea, where the ripple may
   lap a nearby shore.
+- The whale takes the first of a few dozen places that's open water and clear of the bars. A chart
+  with none of those free has no whale.
 
 ## The rules
 
@@ -113,6 +115,11 @@ say nothing of what the page or the poster draws, or of which rule a button call
   next character are both A to Z.
 - *Only tested:* It rises and leans with its letter, stays inside the frame, and touches no letter,
   link, sign or zoom button. The chart, the close-up and the poster show it alike.
+
+**Ripples and whales belong to the sea.**
+- *Only tested:* On all 42 crossings, as they're drawn, a post has a ripple at sea and a footing on
+  land. At every length and with sampled words, the whale and its wake touch no land as they drift,
+  and keep off the signs, the gates and the hyphens.
 
 **She colours each stroke.**
 - *Only tested:* She goes along all of every stroke, and the colour follows her.

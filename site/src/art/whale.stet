@@ -1,6 +1,6 @@
 // A passing whale.
 import ../rules/chart { Chart }
-import ../rules/course { Course }
+import ../rules/course { Course, arrival_gate, departure_gate }
 import ../rules/geometry { Area, Point, direction, point }
 import ./map { unit }
 import ./sprite { Shape, Sprite, circle, flat, line, outlined, tube }
@@ -37,22 +37,36 @@ pub fn on_chart(home: Point, frame: Area, phase: F64) -> List<Sprite> {
   sprites(home + drift, 0.75 * unit(frame), phase)
 }
 
+// Where it may be, best first, as fractions of the way across and down the frame. The middle of
+// the ocean is best, but a tall stack of rows may leave room only at the sides.
+const haunts = grid([0.55, 0.45, 0.65, 0.35, 0.75], [0.84, 0.94, 0.2, 0.12, 0.74])
+  + grid([0.2, 0.8, 0.1, 0.9], [0.55, 0.4, 0.7, 0.25])
+
+fn grid(columns: [F64], rows: [F64]) -> List<(F64, F64)> {
+  rows.flat_map(down => columns.map(across => (across, down)))
+}
+
 // Open water that's clear of the bars and the signs, if the chart has any.
 pub fn home(chart: Chart, course: Course, frame: Area) -> Point? {
-  for down in [0.84, 0.94, 0.2, 0.12, 0.74] {
-    for across in [0.55, 0.45, 0.65, 0.35, 0.75] {
-      spot = frame.at(across, down)
-      room =
-        Area.centred(spot - point(0, 15) * unit(frame), 130.0 * unit(frame), 60.0 * unit(frame))
-      if is_clear_of(course, room) and chart.is_open_water(room) { return spot }
-    }
+  for (across, down) in haunts {
+    spot = frame.at(across, down)
+    room = Area.centred(spot - point(0, 15) * unit(frame), 130.0 * unit(frame), 60.0 * unit(frame))
+    if is_clear(chart, course, room) and chart.is_open_water(room) { return spot }
   }
 
   none
 }
 
-// She hangs a good way below each rung.
-fn is_clear_of(course: Course, room: Area) -> Bool {
+fn is_clear(chart: Chart, course: Course, room: Area) -> Bool {
+  // A gate's room takes in its arrow and the greeter, and a letter's takes in its hyphen.
+  taken = [departure_gate, arrival_gate(chart.crossing)].map(
+    gate => Area.centred(gate + point(50, -85), 260, 470)
+  )
+    + course.legs
+      .filter(leg => leg.place.has_hyphen)
+      .map(leg => Area.centred(leg.place.foot, 240, 200))
+
+  // She hangs a good way below each rung.
   overhead = Area { ..room, top: room.top - 190.0, height: room.height + 190.0 }
-  not course.holds.any(hold => overhead.has(hold))
+  not taken.any(area => area.overlaps(room)) and not course.holds.any(hold => overhead.has(hold))
 }
