@@ -1,4 +1,4 @@
-import test_tabs { open_tab, wait, BrowserTab }
+import test_tabs { css, open_tab, wait, BrowserTab }
 
 with test_tabs
 
@@ -41,4 +41,15 @@ test "straight after each kind of change, a reload gives the same card" {
 
   tab.click("Swap continents")
   expect_kept(tab)
+}
+
+test "a line break in a link's message is one space in the box" {
+  tab = open_tab("/?message=see+you{each("%0A", "%0D", "%0D%0A")}in+june")
+  expect tab.value("Your message") == "see you in june"
+  expect tab.name_of(css("#ocean")) == "Monkey bars that read: SEE YOU IN JUNE"
+  expect tab.is_visible("Your message reaches Lisbon. She is on her way.")
+}
+
+test "a page break in a link's message is a space too, since the box draws nothing for one" {
+  expect open_tab("/?message=hi%0Cmum").value("Your message") == "hi mum"
 }
