@@ -1,4 +1,5 @@
 import test_tabs { css, open_tab, wait, BrowserTab }
+import ./rules/message { Message }
 
 with test_tabs
 
@@ -52,4 +53,23 @@ test "a line break in a link's message is one space in the box" {
 
 test "a page break in a link's message is a space too, since the box draws nothing for one" {
   expect open_tab("/?message=hi%0Cmum").value("Your message") == "hi mum"
+}
+
+test "each of a link's line breaks has a space of its own" {
+  expect open_tab("/?message=%0Aa%0D%0A%0D%0Ab%0A%0Dc%0D").value("Your message") == " a  b  c "
+}
+
+test "whatever control or blank a link's message has, the bars read as the box does" {
+  set_time_limit(120s)
+  codes = List.filled_by(33, code => "%{code.hex(2)}")
+    + ["%7F", "%C2%85", "%C2%A0", "%E2%80%8B", "%E2%80%A8", "%E2%80%A9", "%EF%BB%BF"]
+  tab = open_tab("/")
+  var differing = List<Text>()
+  for code in codes {
+    tab.visit("/?message=i{code}i")
+    in_box = Message(tab.value("Your message")).text()
+    if tab.name_of(css("#ocean")) != "Monkey bars that read: {in_box}" { differing.push(code) }
+  }
+
+  expect differing == []
 }
