@@ -23,7 +23,7 @@ end's continent turns the crossing round.
   browser. It has no script. A viewer that can't animate SVG gets the journey's last frame, with
   the whale and the demonstrations stopped partway.
 - **Copy link** copies the card's address. The message is always kept there, so the page's host and
-  your browser's history can see it.
+  your browser's history can see it. A line or page break in a link's message becomes one space.
 - If your device asks for reduced motion when the card opens, it shows how each journey ends until
   you press Play or Start again.
 

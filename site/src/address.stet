@@ -16,7 +16,11 @@ pub fn crossing() -> Crossing {
 
 fn continent(name: Str) -> Continent? { Continent.from_name(try router.query(name)) }
 
-pub fn typed() -> Text { router.query("message") else "On my way" }
+// The message box shows nothing for a line break or a page break, so each becomes a space.
+pub fn typed() -> Text {
+  message = router.query("message") else "On my way"
+  message.replace("\r\n", " ").replace("\r", " ").replace("\n", " ").replace("\u{c}", " ")
+}
 
 pub fn keep(chosen: Crossing, text: Str) {
   router.replace("?from={chosen.from.name}&to={chosen.to.name}&message={text}")
