@@ -126,7 +126,7 @@ say nothing of what the page or the poster draws, or of which rule a button call
 
 **The poster loops her journey, and has no script.**
 - *Only tested:* On every crossing, a poster has only listed elements and attributes, which can't
-  run or load anything. Six saved files are played in Chromium, to check her grip between frames,
+  run or load anything. Seven saved files are played in Chromium, to check her grip between frames,
   the paint, the ending, the loop, and the picture that's left without animation.
 
 **Checked at run time,** wherever the compiler hasn't proved them: the two continents differ and

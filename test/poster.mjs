@@ -17,6 +17,7 @@ const cards = [
   ["europe", "africa", "miss u mum!", arrived],
   ["oceania", "antarctica", `"tea" & cake?`, arrived], // An arch.
   ["asia", "europe", "i will be a little late, i fear", arrived], // Rows.
+  ["europe", "africa", "hi grandmother", arrived], // A split word.
 ];
 
 async function pressSave() {
