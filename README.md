@@ -111,10 +111,11 @@ say nothing of what the page or the poster draws, or of which rule a button call
   greeter and passenger are drawn inside the frame and clear of the signs and the zoom buttons.
 
 **There's a red hyphen at every break between two letters of a word, and nowhere else.**
-- *Proved:* A letter of the course has a hyphen exactly when it ends a row, and it and the message's
-  next character are both A to Z.
-- *Only tested:* It rises and leans with its letter, stays inside the frame, and touches no letter,
-  link, sign or zoom button. The chart, the close-up and the poster show it alike.
+- *Proved:* A letter of the course has a hyphen exactly when a switchback follows it, and it and the
+  message's next character are both A to Z.
+- *Only tested:* The switchbacks are just where the rows break. A hyphen is red, rises and leans
+  with its letter, stays inside the frame, and touches no letter, link, sign or zoom button. The
+  chart, the close-up and the poster show it alike.
 
 **Ripples and whales belong to the sea.**
 - *Only tested:* On all 42 crossings, as they're drawn, a post has a ripple at sea and a footing on

@@ -59,12 +59,11 @@ pub fn home(chart: Chart, course: Course, frame: Area) -> Point? {
 
 fn is_clear(chart: Chart, course: Course, room: Area) -> Bool {
   // A gate's room takes in its arrow and the greeter, and a letter's takes in its hyphen.
-  taken = [departure_gate, arrival_gate(chart.crossing)].map(
-    gate => Area.centred(gate + point(50, -85), 260, 470)
-  )
-    + course.legs
-      .filter(leg => leg.place.has_hyphen)
-      .map(leg => Area.centred(leg.place.foot, 240, 200))
+  gates = [departure_gate, arrival_gate(chart.crossing)]
+  var taken = gates.map(gate => Area.centred(gate + point(50, -85), 260, 470))
+  for leg in course.legs {
+    if leg.place.has_hyphen { taken.push(Area.centred(leg.place.foot, 240, 200)) }
+  }
 
   // She hangs a good way below each rung.
   overhead = Area { ..room, top: room.top - 190.0, height: room.height + 190.0 }

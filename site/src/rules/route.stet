@@ -55,7 +55,6 @@ pub fn Route.new(chart: Chart, message: Message) -> Route {
   claim shows_splits(result.places, message.letters, message.letters.size)
 
   letters = message.letters
-  proof places_go_in_order(letters, letters.size)
   needed = chart.crossing.letters_needed()
   if letters.size <= needed {
     straight = Arc { start: point(0, 0), heading: 0, turn: 0 }
@@ -171,6 +170,7 @@ fn half_angle(ratio: F64) -> F64 {
   low
 }
 
+// A new row begins with a detour, so the hyphen on the row above is still at a row's end.
 proof fn row_shows_split(above: [Place], in_row: [Place], letters: [Char], row: Row) {
   require row.start < row.end <= letters.size, shows_splits(above, letters, row.start)
   require above.size == places_before(letters, row.start)
