@@ -69,3 +69,11 @@ test "a tall stack that leaves no open water below it has its whale at the side"
   expect range(Chart(Crossing(:africa, :europe)), Message("L".repeat(80))) is some(box)
     and box.at(1, 0).x < 0.0
 }
+
+test "every crossing has a whale, with no message or with one that just reaches" {
+  for crossing in every_crossing() {
+    for size in [0, crossing.letters_needed()] {
+      expect range(Chart(crossing), Message("L".repeat(size))) is not none
+    }
+  }
+}

@@ -131,6 +131,11 @@ test "HI GRANDMOTHER's poster has a hyphen, which counts as no letter" {
   expect text.contains(">11 letters required. 14 supplied. You are expected.<")
 }
 
+test "the poster of 80 As has a hyphen after each of the first seven rows" {
+  set_time_limit(120s)
+  expect count_of(markup(Crossing(:europe, :africa), Message("a".repeat(80))), "hyphen") == 7
+}
+
 test "the poster of MISS U MUM. has eight posts with ripples, and then one with a footing" {
   text = markup(Crossing(:africa, :europe), Message("miss u mum."))
   posts = text.cut_text(`data-name="link"`).0.split_text(`data-name="post"`).list()[1..]
