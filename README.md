@@ -19,11 +19,18 @@ Choose where you are and where they are, and type. The numbered buoys show the l
 You can pause her, hurry her, move her with the slider, and zoom the chart. Choosing the other
 end's continent turns the crossing round.
 
+- **Your name** and **Their name** are optional. They make the dedication, such as "For Grandma, from
+  Ana", and the recipient is the one who takes her coat.
 - **Save poster** downloads one SVG file, which loops her whole journey when it's opened in a
   browser. It has no script. A viewer that can't animate SVG gets the journey's last frame, with
   the whale and the demonstrations stopped partway.
-- **Copy link** copies the card's address. The message is always kept there, so the page's host and
-  your browser's history can see it. A line or page break in a link's message becomes one space.
+- **Copy link** copies the address of the delivered card, which has `view=card`. The message and the
+  names are always kept in the address, so the page's host and your browser's history can see them. A
+  line or page break in a link's message becomes one space.
+- **The delivered card** has the dedication in place of the form, and prints the message once she has
+  arrived or dangles. **Reply** opens an empty form with the continents and the names exchanged.
+- **Follow her** zooms in and glides after her, until you zoom or pan by hand. It starts on in a
+  delivered card whose letters would be under 24 px tall, but never with reduced motion.
 - If your device asks for reduced motion when the card opens, it shows how each journey ends until
   you press Play or Start again.
 
@@ -56,6 +63,16 @@ end's continent turns the crossing round.
   lap a nearby shore.
 - The whale takes the first of a few dozen places that's open water and clear of the bars. A chart
   with none of those free has no whale.
+- A name's 24 characters are counted as its box counts them, so an emoji may take two or more. A
+  link's name has its blanks tidied first, and is then cut before the first character that won't fit
+  whole.
+- The codes that override the direction of text count as control characters, so that one name can't
+  turn the other round. So do U+FFFE and U+FFFF, which an SVG file can't hold. A name with nothing
+  visible in it is no name.
+- A long dedication is printed smaller on the poster, on one line.
+- The delivered chart is the sender's, so it keeps the buoys and the sign for the missing letters.
+- Reply, Back and Forward each open a card afresh: she isn't paused or hurried, and the zoom and
+  Follow her are as they'd be for a new visit.
 
 ## The rules
 
