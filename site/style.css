@@ -57,7 +57,7 @@ h1, p { margin: 0; }
 
 .form {
   display: grid;
-  grid-template-columns: 10.5rem auto 10.5rem 1fr;
+  grid-template-columns: 10.5rem auto 10.5rem 8rem 8rem 1fr;
   gap: 8px;
   align-items: end;
 }
@@ -81,10 +81,12 @@ h1, p { margin: 0; }
 }
 
 .form .swap { width: 44px; }
+.form .name input { letter-spacing: normal; text-transform: none; }
 .form .message input { font-size: 1.3rem; letter-spacing: 0.04em; text-transform: uppercase; }
 
 .announcements { display: flex; flex-wrap: wrap; gap: 0 1em; font-size: 1rem; font-weight: 700; }
-.apology { color: #b8160e; overflow-wrap: anywhere; }
+.announcements p { overflow-wrap: anywhere; }
+.apology { color: #b8160e; }
 
 /* The pictures */
 
@@ -151,6 +153,7 @@ h1, p { margin: 0; }
   .safety-card > header { margin-inline: -8px; padding-inline: 12px; }
   .form { grid-template-columns: 1fr auto 1fr; }
   .announcements { min-height: 3em; align-content: center; font-size: 0.85rem; }
+  .form .name + .name { grid-column: 3; }
   .form .message { grid-column: 1 / -1; }
   .panels { grid-template-columns: minmax(0, 1fr); }
   .insets { grid-template-columns: repeat(3, 1fr); gap: 6px; }

@@ -3,6 +3,7 @@ import browser
 import router
 import ./rules/continents { Continent }
 import ./rules/crossing { Crossing }
+import ./rules/names { Name, Names }
 
 // This is far more than can be built, and keeps the address to a length that servers accept.
 pub const longest_typing = 240
@@ -22,8 +23,17 @@ pub fn typed() -> Text {
   message.replace("\r\n", " ").replace("\r", " ").replace("\n", " ").replace("\u{c}", " ")
 }
 
-pub fn keep(chosen: Crossing, text: Str) {
-  router.replace("?from={chosen.from.name}&to={chosen.to.name}&message={text}")
+pub fn names() -> Names {
+  Names {
+    sender: Name(router.query("sender") else ""),
+    recipient: Name(router.query("recipient") else ""),
+  }
+}
+
+pub fn keep(chosen: Crossing, text: Str, who: Names) {
+  (from, to, sender, recipient) =
+    (chosen.from.name, chosen.to.name, who.sender.text(), who.recipient.text())
+  router.replace("?from={from}&to={to}&sender={sender}&recipient={recipient}&message={text}")
 }
 
 // After fast typing, the browser's own address can be a moment behind the router's.

@@ -16,7 +16,9 @@ test "a reload straight after steady typing keeps the message" {
 }
 
 fn fields(tab: BrowserTab) -> List<Text> {
-  ["You are in", "They are in", "Your message"].map(label => tab.value(label))
+  ["You are in", "They are in", "Your name", "Their name", "Your message"].map(
+    label => tab.value(label)
+  )
 }
 
 fn expect_kept(tab: BrowserTab) {
@@ -40,8 +42,18 @@ test "straight after each kind of change, a reload gives the same card" {
     expect_kept(tab)
   }
 
+  for field in ["Your name", "Their name"] {
+    tab.paste(field, "é+🐋 #1 &to=asia %41")
+    expect_kept(tab)
+  }
+
   tab.click("Swap continents")
   expect_kept(tab)
+}
+
+test "a link's names are tidied, and cut to fit their boxes" {
+  tab = open_tab("/?sender=A%00%0AB&recipient={"W".repeat(30)}")
+  expect (tab.value("Your name"), tab.value("Their name")) == ("A B", "W".repeat(24))
 }
 
 test "a line break in a link's message is one space in the box" {

@@ -3,17 +3,19 @@ import ./address { longest_typing }
 import ./rules/crossing { Crossing }
 import ./rules/journey { Stage }
 import ./rules/message { Reading, longest }
+import ./rules/names { Name }
 
-pub fn progress(crossing: Crossing, missing: Int, stage: Stage) -> Text {
+pub fn progress(crossing: Crossing, missing: Int, stage: Stage, recipient: Name) -> Text {
   (from, to) = (crossing.departure.title, crossing.arrival.title)
   request = "Type {missing.with_noun("more letter", "more letters")} to reach {to}."
   ocean = crossing.ocean_after(crossing.letters_needed() - missing)
+  greeter = if recipient.is_empty() { "Someone" } else { recipient.text() }
   match stage {
     :waiting => "{from} to {to} is {missing} letters. Please begin typing."
     :swinging if missing > 0 => request
     :swinging => "Your message reaches {to}. She is on her way."
     :dangling => "She is dangling above the {ocean.title}. This is normal. {request}"
-    :arrived => "She has arrived in {to}. Someone is there to take her coat."
+    :arrived => "She has arrived in {to}. {greeter} is there to take her coat."
   }
 }
 

@@ -2,7 +2,7 @@ import ./rules/continents { Ocean }
 import ./rules/crossing { every_crossing, on_globe }
 
 fn dangling(crossing: Crossing, written: Size) -> Text {
-  progress(crossing, crossing.letters_missing(written), :dangling)
+  progress(crossing, crossing.letters_missing(written), :dangling, Name(""))
 }
 
 test "HI from Norway leaves her above the Arctic, though she's bound for Samoa" {

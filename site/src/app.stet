@@ -17,7 +17,7 @@ view Page() {
     </header>
     <Form/>
     <div class="announcements" role="status">
-      <p>{announcements.progress(card.crossing, card.missing, card.stage)}</p>
+      <p>{announcements.progress(card.crossing, card.missing, card.stage, card.names.recipient)}</p>
       for apology in announcements.apologies(card.typed, card.reading) {
         <p class="apology">{apology}</p>
       }

@@ -4,6 +4,7 @@ import ./art/map
 import ./art/sprite { loop_time, still_time }
 import ./rules/crossing { Crossing }
 import ./rules/journey { swing_time }
+import ./rules/names { Name, Names }
 import ./rules/trip { Trip }
 
 var trip = Trip(address.crossing(), address.typed())
@@ -15,6 +16,11 @@ pub live crossing = @chart.crossing
 pub live course = @trip.course
 pub live frame = map.framing(@chart, @course)
 pub live missing = @crossing.letters_missing(@reading.message.letters.size)
+
+// A box keeps its blanks as they're typed, or a space could never be followed by a surname.
+pub var typed_sender = address.names().sender.text()
+pub var typed_recipient = address.names().recipient.text()
+pub live names = Names { sender: Name(@typed_sender), recipient: Name(@typed_recipient) }
 
 // The whale and the demonstrations go round a short loop, whatever she's doing.
 var loop_clock = 0
@@ -39,6 +45,10 @@ pub fn write(text: Str) {
   @trip.write(text)
   if @course != before { embark() }
 }
+
+pub fn name_sender(text: Str) { @typed_sender = text }
+
+pub fn name_recipient(text: Str) { @typed_recipient = text }
 
 pub fn choose(chosen: Crossing) {
   @trip = Trip(chosen, @typed)
@@ -66,10 +76,10 @@ pub fn move_to(rung: Int) { @trip.move_to(rung * swing_time) }
 
 // The router keeps within the browser's limit on how often an address may change.
 task keep_address {
-  restart on @crossing, @typed
+  restart on @crossing, @typed, @names
 
-  if @crossing != address.crossing() or @typed != address.typed() {
-    address.keep(@crossing, @typed)
+  if @crossing != address.crossing() or @typed != address.typed() or @names != address.names() {
+    address.keep(@crossing, @typed, @names)
   }
 }
 

@@ -14,7 +14,7 @@ fn save_poster() {
 action copy_link() {
   skip if running
 
-  address.keep(card.crossing, card.typed)
+  address.keep(card.crossing, card.typed, card.names)
   if await Clipboard.write(address.link()) {
     toasts.show("Link copied. Please pass it to the far continent.", kind: :success)
   } else {

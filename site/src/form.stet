@@ -1,9 +1,10 @@
-// Where the continents are chosen and the message is typed.
+// Where the continents are chosen, and the names and the message are typed.
 import icons { Icon }
 import ./address { longest_typing }
 import ./card
 import ./rules/continents { Continent }
 import ./rules/crossing { Crossing }
+import ./rules/names { longest_name }
 
 pub view Form() {
   <div class="form">
@@ -24,6 +25,12 @@ pub view Form() {
       chosen={card.crossing.to}
       on.choose={card.choose(value.before.bound_for(value.continent))}
     />
+    <NameField label="Your name" typed={card.typed_sender} on.write={card.name_sender(value)}/>
+    <NameField
+      label="Their name"
+      typed={card.typed_recipient}
+      on.write={card.name_recipient(value)}
+    />
     <label class="message">
       "Your message"
       <input
@@ -37,6 +44,19 @@ pub view Form() {
       />
     </label>
   </div>
+}
+
+view NameField(label: Str, typed: Str, on.write: Text) {
+  <label class="name">
+    {label}
+    <input
+      autocomplete="off"
+      maxlength={longest_name}
+      placeholder="Optional"
+      value={typed}
+      on.input={on.write(value)}
+    />
+  </label>
 }
 
 // The arrow keys choose each continent that they pass, even the other end's. So all of a run of

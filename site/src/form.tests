@@ -1,4 +1,4 @@
-import test_tabs { css, open_tab, BrowserTab }
+import test_tabs { css, open_tab, wait, BrowserTab }
 import ./rules/continents { Continent }
 
 with test_tabs
@@ -60,4 +60,49 @@ test "a crossing that's been turned round stays so, once the field is left or pr
   if each(true, false) { tab.focus("Your message") } else { tab.click("You are in") }
   tab.type("You are in", "Asia")
   expect continents(tab) == ("asia", "europe")
+}
+
+test "typing the names doesn't disturb her, and neither a reload nor Swap changes them" {
+  set_time_limit(120s)
+  tab = open_tab("/?message=SEE YOU IN JUNE")
+  tab.set_frame_rate(4)
+  wait(2s)
+  tab.click("Pause")
+  tab.type("Rungs crossed", "42")
+  before = her_place(tab)
+  expect before.1 == 5
+  tab.type("Your name", "Ana")
+  tab.type("Their name", "Grandma")
+  expect her_place(tab) == before
+  expect tab.address().contains("&sender=Ana&recipient=Grandma&")
+
+  tab.reload()
+  expect (tab.value("Your name"), tab.value("Their name")) == ("Ana", "Grandma")
+  tab.click("Swap continents")
+  expect (tab.value("Your name"), tab.value("Their name")) == ("Ana", "Grandma")
+}
+
+// Her rung, how many strokes she has coloured, and where she's drawn.
+fn her_place(tab: BrowserTab) -> (Text, Int, Text?) {
+  (
+    tab.value("Rungs crossed"),
+    tab.count(css("#ocean [data-name=paint] path[stroke-dashoffset='0']")),
+    tab.attribute(css("#ocean [data-name=cardigan]"), "transform"),
+  )
+}
+
+test "a name's box takes 24 characters, with spaces where they're typed" {
+  tab = open_tab("/?message=")
+  field = each("Your name", "Their name")
+  tab.type(field, "Mary  Ann {"W".repeat(20)}")
+  expect tab.value(field) == "Mary  Ann {"W".repeat(14)}"
+}
+
+test "the recipient takes her coat, and a name needs no tubing" {
+  tab = open_tab("/?message=see you in june&sender=Ana&recipient=李")
+  tab.set_frame_rate(4)
+  wait(2s)
+  tab.type("Rungs crossed", tab.attribute(css("input[type=range]"), "max") else "")
+  expect tab.texts(css(".announcements p"))
+    == ["She has arrived in Lisbon. 李 is there to take her coat."]
 }
