@@ -1,8 +1,8 @@
 #!/usr/bin/env node
 // Saves posters from the built site, and plays each saved file in Chromium.
 import assert from "node:assert/strict";
-import { pathToFileURL } from "node:url";
 import { withTab } from "./support/chromium.mjs";
+import { openPoster } from "./support/saving.mjs";
 import { watchPoster } from "./support/watching.mjs";
 
 // The gate that she's holding is 0 for the near one, 1 for the far one, and -1 for neither.
@@ -20,21 +20,10 @@ const cards = [
   ["europe", "africa", "hi grandmother", arrived], // A split word.
 ];
 
-async function pressSave() {
-  const find = () =>
-    [...document.querySelectorAll("button")].find((each) => each.textContent === "Save poster");
-  while (!find()) await new Promise(requestAnimationFrame);
-  find().click();
-}
-
 await withTab(process.env.SITE, async (tab) => {
   for (const [from, to, message, ending] of cards) {
     console.log(`${from} to ${to}: ${message}`);
-    await tab.visit(`/?from=${from}&to=${to}&message=${encodeURIComponent(message)}`);
-    const [file] = await Promise.all([tab.nextDownload(), tab.run(pressSave)]);
-    await tab.visit(pathToFileURL(file));
-    assert.equal(await tab.run(() => document.querySelectorAll("parsererror").length), 0);
-    assert.equal(await tab.run(() => document.scripts.length), 0);
+    await openPoster(tab, { from, to, message, sender: "Zoë O'Neil", recipient: `<b>&"李"</b>` });
 
     const seen = await tab.run(watchPoster);
     const strokes = seen.start.paint;

@@ -6,7 +6,7 @@ import ./card
 import ./poster/poster
 
 fn save_poster() {
-  markup = poster.markup(card.crossing, card.reading.message)
+  markup = poster.markup(card.crossing, card.reading.message, card.names)
   Files.download(Files.from_bytes(poster.file_name(card.crossing), "image/svg+xml", markup))
   toasts.show("Your poster is ready. Open it in a browser to see it move.", kind: :success)
 }

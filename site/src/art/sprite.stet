@@ -56,7 +56,14 @@ pub table Anchor | css: Literal {
   end            | "end"
 }
 
-pub data Label { text: Text, at: Point, size: F64, ink: Ink = :navy, anchor: Anchor = :middle }
+pub data Label {
+  text: Text,
+  at: Point,
+  size: F64,
+  ink: Ink = :navy,
+  anchor: Anchor = :middle,
+  width: F64? = none,  // A poster squeezes or stretches the text to this, whatever the font.
+}
 
 // Shapes and labels that move as one.
 pub data Sprite {

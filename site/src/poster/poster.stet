@@ -8,17 +8,20 @@ import ../rules/course { Course }
 import ../rules/crossing { Crossing }
 import ../rules/geometry { Area, point }
 import ../rules/message { Message }
+import ../rules/names { Names }
+import ./lettering
 import ./reel
 import ./svg { element }
 
-const sheet = Area { left: 0, top: 0, width: 1200, height: 1500 }
-const main_panel = Area { left: 50, top: 430, width: 1100, height: 1100.0 / map.aspect }
+const sheet = Area { left: 0, top: 0, width: 1200, height: 1580 }
+const dedication_room = Area { left: 50, top: 334, width: 1100, height: 80 }
+const main_panel = Area { left: 50, top: 510, width: 1100, height: 1100.0 / map.aspect }
 
 pub fn file_name(crossing: Crossing) -> Text {
   "in-the-event-of-ocean-{crossing.from.name}-to-{crossing.to.name}.svg".replace("_", "-")
 }
 
-pub fn markup(crossing: Crossing, message: Message) -> Text {
+pub fn markup(crossing: Crossing, message: Message, names: Names) -> Text {
   chart = Chart(crossing)
   course = Course(chart, message)
   frame = map.framing(chart, course)
@@ -26,14 +29,11 @@ pub fn markup(crossing: Crossing, message: Message) -> Text {
 
   var content =
     element("title", [], content: svg.escaped("In the Event of Ocean: {message.text()}"))
-  content.add(svg.still([
-    heading(crossing),
-    arrow(point(655, 374), 0, length: 80, scale: 1.4),
-    footer(crossing, message),
-  ]))
+  content.add(svg.still([heading(), dedication(names), footer(crossing, message)]))
+  content.add(svg.still(continents(crossing)))
   content.add(panel(main_panel, frame, reel.ocean(chart, course, frame, missing)))
   for i, inset in demonstrations.insets(course) {
-    area = Area { left: 50.0 + F64(i) * 374.0, top: 1112, width: 352, height: 176 }
+    area = Area { left: 50.0 + F64(i) * 374.0, top: 1192, width: 352, height: 176 }
     content.add(panel(area, inset_area, reel.demonstration(inset, chart, course)))
     content.add(svg.still([caption(i + 1, inset, area)]))
   }
@@ -50,12 +50,12 @@ pub fn markup(crossing: Crossing, message: Message) -> Text {
   element("svg", attributes, content: content)
 }
 
-fn heading(crossing: Crossing) -> Sprite {
+fn heading() -> Sprite {
   Sprite {
     name: "heading",
     shapes: [
       flat(rectangle(sheet), :navy),
-      flat("M20 317V1450q0 30 30 30H1150q30 0 30 -30V317Z", :paper),
+      flat("M20 317V1530q0 30 30 30H1150q30 0 30 -30V317Z", :paper),
       flat("M20 318V50q0 -30 30 -30H1150q30 0 30 30V318Z", :red),
       line(
         List.filled_by(3, row => "M820 {142 + row * 56}{"q27 36 54 0".repeat(6)}").join(""),
@@ -73,20 +73,29 @@ fn heading(crossing: Crossing) -> Sprite {
         ink: :white,
         anchor: :end,
       },
-      Label {
-        text: crossing.from.title.upper_ascii(),
-        at: point(515, 390),
-        size: 44,
-        anchor: :end,
-      },
-      Label {
-        text: crossing.to.title.upper_ascii(),
-        at: point(683, 390),
-        size: 44,
-        anchor: :start,
-      },
     ],
   }
+}
+
+fn dedication(names: Names) -> Sprite {
+  words = lettering.centred_in(dedication_room, names.dedication())
+  Sprite { name: "dedication", labels: [Label { ..words, ink: :red }] }
+}
+
+// The whole line is centred, so its arrow is off to the side of the shorter name.
+fn continents(crossing: Crossing) -> List<Sprite> {
+  (from, to) = (crossing.from.title.upper_ascii(), crossing.to.title.upper_ascii())
+  size = 44.0
+  (from_width, to_width) = (lettering.width_of(from) * size, lettering.width_of(to) * size)
+  middle = (sheet.width + from_width - to_width) / 2.0
+  labels: List<Label> = [
+    Label { text: from, at: point(middle - 84.0, 470), size, anchor: :end, width: from_width },
+    Label { text: to, at: point(middle + 84.0, 470), size, anchor: :start, width: to_width },
+  ]
+  [
+    Sprite { name: "continents", labels },
+    arrow(point(middle + 56.0, 454), 0, length: 80, scale: 1.4),
+  ]
 }
 
 fn footer(crossing: Crossing, message: Message) -> Sprite {
@@ -100,10 +109,10 @@ fn footer(crossing: Crossing, message: Message) -> Sprite {
   Sprite {
     name: "footer",
     labels: [
-      Label { text: "{tally} {verdict}", at: point(600, 1400), size: 34 },
+      Label { text: "{tally} {verdict}", at: point(600, 1480), size: 34 },
       Label {
         text: "PLEASE DO NOT REMOVE THIS CARD FROM THE OCEAN",
-        at: point(600, 1446),
+        at: point(600, 1526),
         size: 19,
         ink: :red,
       },

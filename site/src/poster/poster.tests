@@ -3,6 +3,7 @@ import ../art/sprite { coordinates }
 import ../rules/alphabet { every_letter }
 import ../rules/course { across_atlantic }
 import ../rules/crossing { atlantic, every_crossing }
+import ../rules/names { named }
 
 // Every value that an attribute has in this markup.
 fn attributes(text: Str, name: Str) -> List<Str> {
@@ -26,7 +27,7 @@ test "a hand stays on each rung in turn, for the whole of its swing" {
   for typed in ["hi", "I am bringing the good biscuits"] {
     course = across_atlantic(typed)
     end = reel.running_time(course)
-    text = markup(atlantic(), Message(typed))
+    text = markup(atlantic(), Message(typed), Names {})
     hands = tracks(text, "hand", end)
     for i, rung in course.holds {
       from = if i == 0 { 0 } else { 1000 + i * 250 }
@@ -39,7 +40,7 @@ test "a hand stays on each rung in turn, for the whole of its swing" {
 }
 
 test "each stroke is coloured as she crosses it, and everything loops together" {
-  text = markup(atlantic(), Message("hi"))
+  text = markup(atlantic(), Message("hi"), Names {})
   strokes = tracks(text, "paint", 12_000)
   expect strokes.size == 6
   expect strokes[0] == [(0, "1.01"), (2250, "1.01"), (2500, "0.505"), (2750, "0"), (12_000, "0")]
@@ -48,11 +49,11 @@ test "each stroke is coloured as she crosses it, and everything loops together" 
 }
 
 test "the poster says whether the message was long enough" {
-  short = markup(atlantic(), Message("hi"))
+  short = markup(atlantic(), Message("hi"), Names {})
   expect short.contains(">15 letters required. 2 supplied. Remain calm.<")
   expect short.contains(">13 MORE LETTERS<") and short.contains("life vest")
 
-  enough = markup(atlantic(), Message("tea & biscuits, yes?"))
+  enough = markup(atlantic(), Message("tea & biscuits, yes?"), Names {})
   expect enough.contains("<title>In the Event of Ocean: TEA &amp; BISCUITS, YES?</title>")
   expect enough.contains(">15 letters required. 20 supplied. You are expected.<")
   expect enough.contains("your coat") and not enough.contains("life vest")
@@ -64,7 +65,7 @@ table allowed_attributes(name: Str) -> Str? {
   "title"            => ""
   "g"                => "id data-name opacity transform"
   "path"             => "d fill stroke stroke-width pathlength stroke-dasharray stroke-dashoffset"
-  "text"             => "x y font-size fill text-anchor"
+  "text"             => "x y font-size fill text-anchor textlength lengthadjust"
   "use"              => "href"
   "animate"          => "attributename values keytimes dur repeatcount"
   "animatetransform" => "attributename type values keytimes dur repeatcount"
@@ -111,14 +112,15 @@ fn expect_playable(tag: html.Tag) {
 
 test "every crossing's poster is a plain picture, with no script" {
   set_time_limit(120s)
+  names = named(`</text><script>a()`, `"/><image href="//a"/>`)
   for crossing in every_crossing() {
-    expect_plain_picture(markup(crossing, Message(`"><script>&lt;alert('x')`)))
+    expect_plain_picture(markup(crossing, Message(`"><script>&lt;alert('x')`), names))
   }
 }
 
 test "so is one with every letter in it" {
   set_time_limit(120s)
-  expect_plain_picture(markup(atlantic(), Message(every_letter)))
+  expect_plain_picture(markup(atlantic(), Message(every_letter), Names {}))
 }
 
 fn count_of(text: Str, name: Str) -> Int {
@@ -126,19 +128,50 @@ fn count_of(text: Str, name: Str) -> Int {
 }
 
 test "HI GRANDMOTHER's poster has a hyphen, which counts as no letter" {
-  text = markup(Crossing(:europe, :africa), Message("hi grandmother"))
+  text = markup(Crossing(:europe, :africa), Message("hi grandmother"), Names {})
   expect count_of(text, "hyphen") == 1
   expect text.contains(">11 letters required. 14 supplied. You are expected.<")
 }
 
 test "the poster of 80 As has a hyphen after each of the first seven rows" {
   set_time_limit(120s)
-  expect count_of(markup(Crossing(:europe, :africa), Message("a".repeat(80))), "hyphen") == 7
+  expect count_of(markup(Crossing(:europe, :africa), Message("a".repeat(80)), Names {}), "hyphen")
+    == 7
 }
 
 test "the poster of MISS U MUM. has eight posts with ripples, and then one with a footing" {
-  text = markup(Crossing(:africa, :europe), Message("miss u mum."))
+  text = markup(Crossing(:africa, :europe), Message("miss u mum."), Names {})
   posts = text.cut_text(`data-name="link"`).0.split_text(`data-name="post"`).list()[1..]
   feet = posts.map(post => (attributes(post, "stroke").has("#ffffff"), count_of(post, "footing")))
   expect feet == List.filled(8, (true, 0)) + [(false, 1)]
+}
+
+test "the poster prints the dedication as plain text" {
+  text = markup(atlantic(), Message("hi"), named("  Zoë   O'Neil ", `<b>&"李"</b>`))
+  expect text.contains(">For &lt;b&gt;&amp;&quot;李&quot;&lt;/b&gt;, from Zoë O'Neil</text>")
+  expect markup(atlantic(), Message("hi"), Names {}).contains(">For you</text>")
+}
+
+// The poster's lines, but for the dedication's.
+fn all_but_dedication(names: Names) -> List<Text> {
+  markup(atlantic(), Message("hi"), names)
+    .lines()
+    .filter(row => not row.starts_with(`<g data-name="dedication"`))
+    .map(row => "{row}")
+}
+
+test "names change nothing else on the poster" {
+  expect all_but_dedication(named("W".repeat(24), "]]><!--\n\u{ffff}"))
+    == all_but_dedication(Names {})
+}
+
+test "whatever the names, the dedication is one whole text, within its room" (
+  sender: Text,
+  recipient: Text,
+) {
+  names = named(sender, recipient)
+  [words] = dedication(names).labels else panic("it's one line")
+  expect words.text == names.dedication() and words.size > 0.0
+  expect words.width is some(width) and 0.0 < width <= 1100.01
+  expect_plain_picture(element("svg", [("x", "0")], content: svg.still([dedication(names)])))
 }

@@ -101,13 +101,18 @@ fn Film.shape(self, i: Int) -> Text {
 fn offset(shape: Shape) -> Text { dash_offset(shape.drawn else 1.0) }
 
 fn label(words: Label) -> Text {
-  attributes: List<(Literal, Text)> = [
+  var attributes: List<(Literal, Text)> = [
     ("x", number(words.at.x)),
     ("y", number(words.at.y)),
     ("font-size", number(words.size)),
     ("fill", "{words.ink.css}"),
     ("text-anchor", "{words.anchor.css}"),
   ]
+  if words.width is some(width) {
+    attributes.push(("textLength", number(width)))
+    attributes.push(("lengthAdjust", "spacingAndGlyphs"))
+  }
+
   element("text", attributes, content: escaped(words.text))
 }
 
