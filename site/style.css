@@ -51,7 +51,7 @@ h1 {
   text-transform: uppercase;
 }
 
-h1, p { margin: 0; }
+h1, h2, p { margin: 0; }
 
 /* The form */
 
@@ -88,9 +88,21 @@ h1, p { margin: 0; }
 .announcements p { overflow-wrap: anywhere; }
 .apology { color: #b8160e; }
 
+/* The delivered card */
+
+.dedication { font-size: clamp(1.25rem, 5.5vw, 1.75rem); font-weight: 800; line-height: 1.15; }
+.print { font-size: clamp(1rem, 2vw, 1.3rem); font-weight: 800; line-height: 1.25; }
+.dedication, .reserved { overflow-wrap: anywhere; }
+
+/* An unseen copy of the last words lies under the present ones. */
+.reserved { display: grid; }
+.reserved::before { content: attr(data-room); visibility: hidden; }
+.reserved::before, .reserved > p { grid-area: 1 / 1; }
+
 /* The pictures */
 
 .panels { display: grid; grid-template-columns: minmax(0, 3.2fr) minmax(0, 1fr); gap: 10px; }
+.panels .print { grid-area: 2 / 1 / auto / -1; }
 .main-panel, .insets li { overflow: hidden; border: var(--rule); border-radius: 12px; background: white; }
 
 /* The chart's own ring is hidden under the picture. */
@@ -145,7 +157,7 @@ h1, p { margin: 0; }
 .controls [aria-pressed="true"] { background: var(--navy); color: white; }
 
 /* In its usual corner, a toast would cover the buttons. */
-.toasts { --toasts-inset: 1rem 1rem auto auto; }
+.toasts { --toasts-inset: 1rem 1rem auto auto; overflow-wrap: anywhere; }
 
 @media (max-width: 1040px) {
   body { padding: 6px; }
@@ -157,6 +169,11 @@ h1, p { margin: 0; }
   .form .message { grid-column: 1 / -1; }
   .panels { grid-template-columns: minmax(0, 1fr); }
   .insets { grid-template-columns: repeat(3, 1fr); gap: 6px; }
+
+  /* The insets go last, so that the controls show without scrolling. */
+  .delivered .panels { display: contents; }
+  .delivered .print { grid-area: auto; }
+  .delivered .insets { order: 1; }
 }
 
 /* On a small chart, the zoom buttons could cover her arrival. */
@@ -175,6 +192,4 @@ h1, p { margin: 0; }
   .form select { padding-inline: 6px 24px; font-weight: 400; }
   .form .swap { width: 36px; }
   .controls input ~ button { flex: 1 1 40%; }
-  .insets { grid-template-columns: 1fr 1fr; }
-  .insets li:last-child { grid-column: 1 / -1; }
 }

@@ -23,6 +23,8 @@ pub fn typed() -> Text {
   message.replace("\r\n", " ").replace("\r", " ").replace("\n", " ").replace("\u{c}", " ")
 }
 
+pub fn is_delivered() -> Bool { router.query("view") == "card" }
+
 pub fn names() -> Names {
   Names {
     sender: Name(router.query("sender") else ""),
@@ -36,5 +38,8 @@ pub fn keep(chosen: Crossing, text: Str, who: Names) {
   router.replace("?from={from}&to={to}&sender={sender}&recipient={recipient}&message={text}")
 }
 
-// After fast typing, the browser's own address can be a moment behind the router's.
-pub fn link() -> Text { window.origin + router.url }
+// The link that delivers the card, once that has been kept. After fast typing, the browser's own
+// address can be a moment behind the router's.
+pub fn link() -> Text {
+  window.origin + router.url + (if is_delivered() { "" } else { "&view=card" })
+}

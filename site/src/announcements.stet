@@ -8,15 +8,33 @@ import ./rules/names { Name }
 pub fn progress(crossing: Crossing, missing: Int, stage: Stage, recipient: Name) -> Text {
   (from, to) = (crossing.departure.title, crossing.arrival.title)
   request = "Type {missing.with_noun("more letter", "more letters")} to reach {to}."
-  ocean = crossing.ocean_after(crossing.letters_needed() - missing)
-  greeter = if recipient.is_empty() { "Someone" } else { recipient.text() }
   match stage {
     :waiting => "{from} to {to} is {missing} letters. Please begin typing."
     :swinging if missing > 0 => request
     :swinging => "Your message reaches {to}. She is on her way."
-    :dangling => "She is dangling above the {ocean.title}. This is normal. {request}"
-    :arrived => "She has arrived in {to}. {greeter} is there to take her coat."
+    :dangling => "{reassurance(crossing, missing)} {request}"
+    :arrived => welcome(crossing, recipient)
   }
+}
+
+// The reader of a delivered card can't add to it, and so is never asked to.
+pub fn delivery(crossing: Crossing, missing: Int, stage: Stage, recipient: Name) -> Text {
+  match stage {
+    :waiting => "No message was supplied. Remain calm."
+    :swinging => "A message is on its way from {crossing.departure.title}."
+    :dangling => "{reassurance(crossing, missing)} The message is {missing.with_noun("letter", "letters")} short."
+    :arrived => welcome(crossing, recipient)
+  }
+}
+
+fn reassurance(crossing: Crossing, missing: Int) -> Text {
+  ocean = crossing.ocean_after(crossing.letters_needed() - missing)
+  "She is dangling above the {ocean.title}. This is normal."
+}
+
+fn welcome(crossing: Crossing, recipient: Name) -> Text {
+  greeter = if recipient.is_empty() { "Someone" } else { recipient.text() }
+  "She has arrived in {crossing.arrival.title}. {greeter} is there to take her coat."
 }
 
 pub fn apologies(typed: Str, reading: Reading) -> List<Text> {

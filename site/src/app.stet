@@ -3,6 +3,7 @@ import widgets/toasts
 import ./announcements
 import ./card
 import ./controls { Controls }
+import ./delivered { Dedication, Print }
 import ./form { Form }
 import ./insets { Insets }
 import ./ocean { Ocean }
@@ -10,20 +11,27 @@ import ./ocean { Ocean }
 const config = site.Config { base: "./" }
 
 view Page() {
-  <main class="safety-card light">
+  <main class="safety-card light" class.delivered={card.is_delivered}>
     <header>
       <h1>"In the event of ocean"</h1>
-      <p>"Type to someone far away. Your words will be used as monkey bars."</p>
-    </header>
-    <Form/>
-    <div class="announcements" role="status">
-      <p>{announcements.progress(card.crossing, card.missing, card.stage, card.names.recipient)}</p>
-      for apology in announcements.apologies(card.typed, card.reading) {
-        <p class="apology">{apology}</p>
+      if not card.is_delivered {
+        <p>"Type to someone far away. Your words will be used as monkey bars."</p>
       }
-    </div>
+    </header>
+    if card.is_delivered {
+      <Dedication/>
+    } else {
+      <Form/>
+      <div class="announcements" role="status">
+        <p>{announcements.progress(card.crossing, card.missing, card.stage, card.names.recipient)}</p>
+        for apology in announcements.apologies(card.typed, card.reading) {
+          <p class="apology">{apology}</p>
+        }
+      </div>
+    }
     <div class="panels">
       <div class="main-panel"><Ocean/></div>
+      if card.is_delivered { <Print/> }
       <Insets/>
     </div>
     <Controls/>

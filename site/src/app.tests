@@ -242,13 +242,13 @@ test "the poster has the crossing and the message that are on the card" {
   expect file.text().contains(">to Dakar<")
 }
 
-test "a copied link opens the same card for someone else, and a reload keeps it" {
+test "the form's address opens the same form for someone else, and a reload keeps it" {
   tab = open_tab("/")
   tab.type("You are in", "Oceania")
   tab.type("Your message", "tea & cake?")
   tab.click("Copy link")
   link = tab.copied() else panic("a link is copied")
-  expect link.starts_with("http") and link.ends_with(tab.address())
+  expect link.starts_with("http") and link.ends_with("{tab.address()}&view=card")
 
   friend = open_tab(tab.address(), browser: "phone")
   expect (friend.value("You are in"), friend.value("They are in")) == ("oceania", "europe")

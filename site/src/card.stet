@@ -9,6 +9,9 @@ import ./rules/trip { Trip }
 
 var trip = Trip(address.crossing(), address.typed())
 
+// A delivered card is only read. It has no form, and its address is never written.
+pub var is_delivered = address.is_delivered()
+
 pub live typed = @trip.typed
 pub live reading = @trip.reading
 pub live chart = @trip.chart
@@ -76,6 +79,7 @@ pub fn move_to(rung: Int) { @trip.move_to(rung * swing_time) }
 
 // The router keeps within the browser's limit on how often an address may change.
 task keep_address {
+  run while not @is_delivered
   restart on @crossing, @typed, @names
 
   if @crossing != address.crossing() or @typed != address.typed() or @names != address.names() {

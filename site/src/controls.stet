@@ -14,11 +14,13 @@ fn save_poster() {
 action copy_link() {
   skip if running
 
-  address.keep(card.crossing, card.typed, card.names)
-  if await Clipboard.write(address.link()) {
+  if not card.is_delivered { address.keep(card.crossing, card.typed, card.names) }
+  link = address.link()
+  if await Clipboard.write(link) {
     toasts.show("Link copied. Please pass it to the far continent.", kind: :success)
   } else {
-    toasts.show("This browser wouldn't copy the link. It's in the address bar.", kind: :warning)
+    // The address bar may have the form's address, so it can't stand in for the link.
+    toasts.show("This browser wouldn't copy the link. Here it is: {link}", kind: :warning, duration: 0s)
   }
 }
 

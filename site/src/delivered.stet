@@ -1,0 +1,26 @@
+// What only the delivered card has. Its words change as she goes, so each place keeps room for the
+// words that it will end with, and nothing below it moves.
+import ./announcements
+import ./card
+import ./rules/journey { Stage }
+
+pub view Dedication() {
+  live ending: Stage = if card.missing == 0 { :arrived } else { :dangling }
+
+  <h2 class="dedication">{card.names.dedication()}</h2>
+  <div class="announcements reserved" role="status" data-room={announcement(@ending)}>
+    <p>{announcement(card.stage)}</p>
+  </div>
+}
+
+fn announcement(stage: Stage) -> Text {
+  announcements.delivery(card.crossing, card.missing, stage, card.names.recipient)
+}
+
+pub view Print() {
+  live words = card.reading.message.text()
+
+  <div class="print reserved" data-room={@words}>
+    if card.stage is :arrived | :dangling { <p>{@words}</p> }
+  </div>
+}

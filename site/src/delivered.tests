@@ -1,0 +1,155 @@
+import test_tabs { css, open_blank_tab, open_tab, role, wait, BrowserTab }
+
+with test_tabs
+
+pub const birthday = "/?from=europe&to=oceania&sender=Ana&recipient=Grandma"
+  + "&message=Happy birthday Grandma, I miss you so much&view=card"
+
+pub fn on_phone(address: Str) -> BrowserTab {
+  tab = open_blank_tab(browser: "phone")
+  tab.resize(390, 800)
+  tab.set_frame_rate(4)
+  tab.visit(address)
+  tab
+}
+
+pub fn announced(tab: BrowserTab) -> List<Text> { tab.texts(css(".announcements p")) }
+
+pub fn printed(tab: BrowserTab) -> List<Text> { tab.texts(css(".print p")) }
+
+// The slider goes only as far as the letters have risen.
+pub fn skip_to_end(tab: BrowserTab) {
+  wait(6s)
+  tab.type(
+    "Rungs crossed",
+    tab.attribute(css("input[type=range]"), "max") else panic("it has an end"),
+  )
+}
+
+fn copy_link(tab: BrowserTab) -> Text {
+  tab.click("Copy link")
+  link = tab.copied() else panic("a link is copied")
+  "/?{link.cut('?').1 else panic("a link has a query")}"
+}
+
+fn saved_poster(tab: BrowserTab) -> Text {
+  tab.click("Save poster")
+  (tab.downloads().last() else panic("a poster is saved")).text()
+}
+
+test "a copied link delivers the card that was written, and the sender stays at the form" {
+  set_time_limit(120s)
+  ana = open_tab("/?from=europe&to=oceania&message=")
+  ana.set_frame_rate(4)
+  ana.type("Your name", "Ana")
+  ana.type("Their name", "Grandma")
+  ana.paste("Your message", "Happy birthday Grandma, I miss you so much")
+  link = copy_link(ana)
+  expect ana.count(role(:field, "Your message")) == 1
+  ana.reload()
+  expect ana.value("Their name") == "Grandma"
+  poster = saved_poster(ana)
+  expect poster.contains(">For Grandma, from Ana<")
+  expect poster.contains(">37 letters required. 42 supplied. You are expected.<")
+  ana.close()
+
+  tab = on_phone(link)
+  expect tab.count(css("select, input:not([type=range])")) == 0
+  expect tab.is_visible("For Grandma, from Ana") and not tab.screen().contains("Type")
+  expect announced(tab) == ["A message is on its way from Måløy."] and printed(tab) == []
+  skip_to_end(tab)
+  expect announced(tab) == ["She has arrived in Apia. Grandma is there to take her coat."]
+  expect printed(tab) == ["HAPPY BIRTHDAY GRANDMA, I MISS YOU SO MUCH"]
+  expect saved_poster(tab) == poster
+  expect copy_link(tab) == link and tab.address() == link
+}
+
+test "a short message is delivered too, and its reader isn't asked for more" {
+  set_time_limit(120s)
+  tab = open_tab("/?view=card&message=hi")
+  tab.set_frame_rate(4)
+  expect tab.is_visible("For you")
+  expect announced(tab) == ["A message is on its way from Kitty Hawk."] and printed(tab) == []
+  wait(12s)
+  expect announced(tab)
+    == ["She is dangling above the Atlantic. This is normal. The message is 13 letters short."]
+  expect printed(tab) == ["HI"]
+  expect tab.attribute(css("#ocean [data-name=vest]"), "opacity") == "1"
+
+  tab.visit("/?view=card&message=see+you+in+jun")
+  skip_to_end(tab)
+  expect announced(tab)[0].ends_with("This is normal. The message is 1 letter short.")
+
+  tab.visit("/?view=card&message=%25%25")
+  expect announced(tab) == ["No message was supplied. Remain calm."] and printed(tab) == []
+}
+
+test "any address without view=card opens the form" {
+  tab = open_tab(each("/?message=hi", "/?view=other&message=hi", "/?view=&message=hi#view=card"))
+  expect tab.value("Your message") == "hi" and tab.count(css(".dedication")) == 0
+  expect copy_link(tab) == "/?from=north_america&to=europe&sender=&recipient=&message=hi&view=card"
+}
+
+test "names are delivered as plain text, and only the form apologises" {
+  form = open_tab("/?message=")
+  form.paste("Your name", "  Zoë   O'Neil ")
+  form.paste("Their name", `<b>&"李"</b>`)
+  form.paste("Your message", "Tea & cake + 100% me?")
+  expect announced(form)[1..] == ["We regret that no tubing is carried for: %"]
+
+  tab = open_tab(copy_link(form), browser: "friend")
+  expect tab.texts(css(".dedication")) == [`For <b>&"李"</b>, from Zoë O'Neil`]
+  expect tab.name_of(css("#ocean")) == "Monkey bars that read: TEA & CAKE + 100 ME?"
+  expect announced(tab).size == 1
+  expect saved_poster(tab) == saved_poster(form)
+}
+
+test "a recipient of three spaces is nobody, and someone takes her coat" {
+  set_time_limit(120s)
+  tab = on_phone("/?view=card&sender=A%00%0AB&recipient=+++&message=see+you+in+june")
+  expect tab.is_visible("From A B")
+  skip_to_end(tab)
+  expect announced(tab) == ["She has arrived in Lisbon. Someone is there to take her coat."]
+}
+
+fn longest_card() -> Text {
+  ws = "W".repeat(30)
+  "/?view=card&from=asia&to=africa&sender={ws}&recipient={ws}&message={ws}{ws}{ws}"
+}
+
+test "the longest card fits a phone without scrolling" {
+  tab = on_phone(longest_card())
+  expect tab.is_visible("For {"W".repeat(24)}, from {"W".repeat(24)}")
+  for box in tab.bounding_boxes(css(".dedication, .main-panel, .controls > *")) {
+    expect 0.0 <= box.y and box.y + box.height <= 800.0
+  }
+
+  expect not tab.overflows_horizontally(css("html, main, .dedication, .announcements, .print"))
+}
+
+// Using the slider may scroll the page, so this is measured from the top of the card.
+fn top_of_controls(tab: BrowserTab) -> F64 {
+  tab.bounding_box(css(".controls")).y - tab.bounding_box(css("main")).y
+}
+
+test "the ending is printed under the chart, and doesn't shift the controls" {
+  set_time_limit(120s)
+  tab = on_phone(longest_card())
+  tab.resize(each(390, 1280), 800)
+  before = top_of_controls(tab)
+  skip_to_end(tab)
+  expect printed(tab) == ["W".repeat(80)] and top_of_controls(tab) == before
+
+  (chart, print) = (tab.bounding_box(css(".main-panel")), tab.bounding_box(css(".print p")))
+  expect chart.y + chart.height <= print.y
+  expect print.y + print.height <= tab.bounding_box(css(".controls")).y
+  expect not tab.overflows_horizontally(css("html, main, .announcements, .print"))
+}
+
+test "on a phone, no inset is larger than another" {
+  insets = on_phone(each("/", birthday)).bounding_boxes(css(".insets li"))
+  expect insets.size == 3
+  for inset in insets {
+    expect inset.width.is_near(insets[0].width, 0.1) and inset.height == insets[0].height
+  }
+}
