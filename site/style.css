@@ -154,6 +154,7 @@ h1, h2, p { margin: 0; }
 .controls input:focus-visible { outline: var(--focus-outline); outline-offset: 2px; }
 .controls button { height: 40px; border: 2px solid var(--navy); font-weight: 700; }
 .controls .icon { width: 40px; }
+.controls .reply { min-width: 10rem; font-size: 1.15rem; }
 .controls [aria-pressed="true"] { background: var(--navy); color: white; }
 
 /* In its usual corner, a toast would cover the buttons. */

@@ -32,10 +32,16 @@ pub fn names() -> Names {
   }
 }
 
-pub fn keep(chosen: Crossing, text: Str, who: Names) {
-  (from, to, sender, recipient) =
-    (chosen.from.name, chosen.to.name, who.sender.text(), who.recipient.text())
-  router.replace("?from={from}&to={to}&sender={sender}&recipient={recipient}&message={text}")
+pub fn keep(chosen: Crossing, text: Str, who: Names) { router.replace(of_form(chosen, text, who)) }
+
+// A reply has its own place in the history, so the card that it answers is left as it was.
+pub fn go_to_reply(delivered: Crossing, who: Names) {
+  router.push(of_form(delivered.leaving(delivered.to), "", who.exchanged()))
+}
+
+fn of_form(chosen: Crossing, text: Str, who: Names) -> Href {
+  (from, to) = (chosen.from.name, chosen.to.name)
+  "?from={from}&to={to}&sender={who.sender.text()}&recipient={who.recipient.text()}&message={text}"
 }
 
 // The link that delivers the card, once that has been kept. After fast typing, the browser's own

@@ -30,7 +30,7 @@ view Page() {
       </div>
     }
     <div class="panels">
-      <div class="main-panel"><Ocean/></div>
+      <div class="main-panel"><Ocean key={card.is_delivered}/></div>
       if card.is_delivered { <Print/> }
       <Insets/>
     </div>

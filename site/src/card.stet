@@ -1,4 +1,5 @@
 // What's on the card, and everything that follows from it.
+import router
 import ./address
 import ./art/map
 import ./art/sprite { loop_time, still_time }
@@ -87,13 +88,38 @@ task keep_address {
   }
 }
 
-task respect_reduced_motion {
-  if not Window.matches_media("(prefers-reduced-motion: reduce)") { return }
-  @is_paused = true
-  @shows_ending = true
-  @loop_clock = still_time
-  @trip.finish()
+// Reply, Back and Forward go between a delivered card and the form, and each opens its card afresh.
+task open_card {
+  restart on address.is_delivered()
+
+  if @is_delivered != address.is_delivered() { change_card() }
+  @is_hurrying = false
+  @is_paused = prefers_reduced_motion()
+  @shows_ending = @is_paused
+  if @shows_ending { @loop_clock = still_time }
+  embark()
 }
+
+data Writing { crossing: Crossing, typed: Text, names: Names }
+
+// After fast typing, Back can leave the reply's address a few keys behind, so Forward uses this.
+var reply_as_left: Writing? = none
+
+fn change_card() {
+  var writing = Writing { crossing: address.crossing(), typed: address.typed(), names: address.names() }
+  if not @is_delivered {
+    @reply_as_left = Writing { crossing: @crossing, typed: @typed, names: @names }
+  } else if router.arrival == :back_forward and @reply_as_left is some(left) {
+    writing = left
+  }
+
+  @trip = Trip(writing.crossing, writing.typed)
+  @typed_sender = writing.names.sender.text()
+  @typed_recipient = writing.names.recipient.text()
+  @is_delivered = address.is_delivered()
+}
+
+fn prefers_reduced_motion() -> Bool { Window.matches_media("(prefers-reduced-motion: reduce)") }
 
 task keep_time {
   var last_frame = await Window.next_frame()

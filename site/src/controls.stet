@@ -48,8 +48,13 @@ pub view Controls() {
       on.input={card.move_to(value)}
     />
     <button on.click={copy_link()}><Icon name={icons.link}/>"Copy link"</button>
-    <button class="primary" on.click={save_poster()}>
+    <button class.primary={not card.is_delivered} on.click={save_poster()}>
       <Icon name={icons.download}/>"Save poster"
     </button>
+    if card.is_delivered {
+      <button class="primary reply" on.click={address.go_to_reply(card.crossing, card.names)}>
+        <Icon name={icons.reply}/>"Reply"
+      </button>
+    }
   </div>
 }

@@ -70,6 +70,8 @@ pub fn Name.text(self) -> Text { @letters.map(letter => "{letter}").join("") }
 
 pub data Names { sender: Name = Name(""), recipient: Name = Name("") }
 
+pub fn Names.exchanged(self) -> Names { Names { sender: @recipient, recipient: @sender } }
+
 pub fn Names.dedication(self) -> Text {
   match (@recipient.is_empty(), @sender.is_empty()) {
     (false, false) => "For {@recipient.text()}, from {@sender.text()}"
