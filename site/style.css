@@ -90,8 +90,9 @@ h1, h2, p { margin: 0; }
 
 /* The delivered card */
 
-.dedication { font-size: clamp(1.25rem, 5.5vw, 1.75rem); font-weight: 800; line-height: 1.15; }
-.print { font-size: clamp(1rem, 2vw, 1.3rem); font-weight: 800; line-height: 1.25; }
+.safety-card.delivered { max-width: max(1040px, (100dvh - 270px) * 2.2); }
+.dedication { font-size: clamp(1.2rem, 4vw, 1.75rem); font-weight: 800; line-height: 1.15; }
+.print { font-size: clamp(0.95rem, 2vw, 1.3rem); font-weight: 800; line-height: 1.25; }
 .dedication, .reserved { overflow-wrap: anywhere; }
 
 /* An unseen copy of the last words lies under the present ones. */
@@ -107,6 +108,9 @@ h1, h2, p { margin: 0; }
 
 /* The chart's own ring is hidden under the picture. */
 .main-panel:has(.zoomable-frame:focus-visible) { outline: var(--focus-outline); outline-offset: 2px; }
+
+/* The zoom buttons leave a transition on, which would let her get ahead of the view. */
+.main-panel .zoomable.following .zoomable-picture { transition: none; }
 
 .picture {
   display: block;
@@ -192,5 +196,8 @@ h1, h2, p { margin: 0; }
   .form { gap: 6px; }
   .form select { padding-inline: 6px 24px; font-weight: 400; }
   .form .swap { width: 36px; }
+  .controls { gap: 6px; }
+  .controls [aria-pressed] { flex: auto; padding-inline: 4px; }
+  .controls input { flex-basis: 90%; }
   .controls input ~ button { flex: 1 1 40%; }
 }

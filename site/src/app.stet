@@ -23,14 +23,16 @@ view Page() {
     } else {
       <Form/>
       <div class="announcements" role="status">
-        <p>{announcements.progress(card.crossing, card.missing, card.stage, card.names.recipient)}</p>
+        <p>
+          {announcements.progress(card.crossing, card.missing, card.stage, card.names.recipient)}
+        </p>
         for apology in announcements.apologies(card.typed, card.reading) {
           <p class="apology">{apology}</p>
         }
       </div>
     }
     <div class="panels">
-      <div class="main-panel"><Ocean key={card.is_delivered}/></div>
+      <div class="main-panel"><Ocean/></div>
       if card.is_delivered { <Print/> }
       <Insets/>
     </div>

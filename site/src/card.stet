@@ -106,7 +106,12 @@ data Writing { crossing: Crossing, typed: Text, names: Names }
 var reply_as_left: Writing? = none
 
 fn change_card() {
-  var writing = Writing { crossing: address.crossing(), typed: address.typed(), names: address.names() }
+  var writing = Writing {
+    crossing: address.crossing(),
+    typed: address.typed(),
+    names: address.names(),
+  }
+
   if not @is_delivered {
     @reply_as_left = Writing { crossing: @crossing, typed: @typed, names: @names }
   } else if router.arrival == :back_forward and @reply_as_left is some(left) {
@@ -119,7 +124,7 @@ fn change_card() {
   @is_delivered = address.is_delivered()
 }
 
-fn prefers_reduced_motion() -> Bool { Window.matches_media("(prefers-reduced-motion: reduce)") }
+pub fn prefers_reduced_motion() -> Bool { Window.matches_media("(prefers-reduced-motion: reduce)") }
 
 task keep_time {
   var last_frame = await Window.next_frame()

@@ -3,6 +3,7 @@ import icons { Icon }
 import widgets/toasts
 import ./address
 import ./card
+import ./ocean
 import ./poster/poster
 
 fn save_poster() {
@@ -20,7 +21,11 @@ action copy_link() {
     toasts.show("Link copied. Please pass it to the far continent.", kind: :success)
   } else {
     // The address bar may have the form's address, so it can't stand in for the link.
-    toasts.show("This browser wouldn't copy the link. Here it is: {link}", kind: :warning, duration: 0s)
+    toasts.show(
+      "This browser wouldn't copy the link. Here it is: {link}",
+      kind: :warning,
+      duration: 0s,
+    )
   }
 }
 
@@ -38,6 +43,9 @@ pub view Controls() {
     </button>
     <button aria-pressed={card.is_hurrying} on.click={card.toggle_hurry()}>
       <Icon name={icons.fast_forward}/>"Hurry, calmly"
+    </button>
+    <button aria-pressed={ocean.is_following} on.click={ocean.toggle_following()}>
+      <Icon name={icons.locate_fixed}/>"Follow her"
     </button>
     <input
       type="range"

@@ -1,5 +1,7 @@
-import test_tabs { css, open_tab, wait }
+import test_tabs { becomes_true, css, open_blank_tab, open_tab, wait, BoundingBox, BrowserTab }
 import ./art/map { zoom_corner }
+import ./art/tracing { numbers }
+import ./delivered { announced, birthday, on_phone, printed, skip_to_end }
 import ./rules/geometry { point }
 
 with test_tabs
@@ -54,4 +56,169 @@ test "the page and the poster have the same whale, in the water between Ireland 
   drift =
     poster.cut_text(`id="bars"`).0.cut_text(`data-name="whale"`).1 else panic("it has a whale")
   expect drift.contains(`values="852.9 307.3;`)
+}
+
+fn follows(tab: BrowserTab) -> Bool { tab.attribute("Follow her", "aria-pressed") == "true" }
+
+fn is_within(box: BoundingBox, frame: BoundingBox) -> Bool {
+  frame.x <= box.x <= frame.x + frame.width - box.width
+    and frame.y <= box.y <= frame.y + frame.height - box.height
+}
+
+fn shows(tab: BrowserTab, parts: [Str]) -> Bool {
+  (frame, buttons) =
+    (tab.bounding_box(css(chart_frame)), tab.bounding_box(css(".zoomable-buttons")))
+  tab.bounding_boxes(css(parts.map(name => "#ocean [data-name={name}]").join(", ")))
+    .all(box => is_within(box, frame) and not box.overlaps(buttons))
+}
+
+fn letter_pixels(tab: BrowserTab) -> F64 {
+  shown = tab.attribute(css("#ocean"), "viewBox") else panic("the chart has a frame")
+  96.0 * tab.bounding_box(css("#ocean")).width / numbers(shown)[2]
+}
+
+fn expect_followed(tab: BrowserTab) {
+  expect follows(tab) and letter_pixels(tab) >= 40.0
+  expect shows(tab, ["head", "hand", "arm", "coat", "cardigan", "leg"])
+}
+
+fn shows_all(tab: BrowserTab) -> Bool {
+  becomes_true(
+    2s,
+    () => tab.bounding_box(css("#ocean")).width <= tab.bounding_box(css(chart_frame)).width + 0.1,
+  )
+}
+
+test "a birthday card follows her on a phone, as far as the greeter, and its reply doesn't" {
+  set_time_limit(120s)
+  tab = on_phone(birthday)
+  expect_followed(tab)
+  skip_to_end(tab)
+  wait(2s)
+  expect_followed(tab)
+  expect shows(tab, ["friend", "welcome"])
+
+  tab.click("Reply")
+  expect not follows(tab) and shows_all(tab)
+  tab.back()
+  expect_followed(tab)
+}
+
+test "following starts on only in a delivered card whose letters would be under 24 px" {
+  set_time_limit(120s)
+  tab = open_tab("/?view=card&message=hi")
+  expect not follows(tab)
+
+  // A letter is 24 px tall when the window is 578 px wide.
+  for (width, is_small) in [(560, true), (610, false)] {
+    tab.resize(width, 900)
+    tab.reload()
+    expect follows(tab) == is_small
+    if is_small { tab.click("Follow her") }
+    expect shows_all(tab) and (letter_pixels(tab) < 24.0) == is_small
+  }
+
+  expect not follows(on_phone(birthday.replace("&view=card", "")))
+}
+
+test "with reduced motion she has arrived, the message is printed and nothing moves" {
+  set_time_limit(120s)
+  tab = open_blank_tab()
+  tab.set_reduced_motion(true)
+  tab.resize(390, 800)
+  tab.visit(birthday)
+  if each(false, true) {
+    tab.click("Reply")
+    tab.back()
+  }
+
+  before = tab.bounding_boxes(css("[data-name=hand], [data-name=whale]"))
+  wait(1s)
+  expect tab.bounding_boxes(css("[data-name=hand], [data-name=whale]")) == before
+  expect not follows(tab) and shows_all(tab)
+  expect announced(tab) == ["She has arrived in Apia. Grandma is there to take her coat."]
+  expect printed(tab) == ["HAPPY BIRTHDAY GRANDMA, I MISS YOU SO MUCH"]
+}
+
+test "she's in view round every switchback of 80 As, and at both ends of the slider" {
+  set_time_limit(5m)
+  tab = on_phone("/?view=card&from=europe&to=africa&message={"a".repeat(80)}")
+  tab.click("Hurry, calmly")
+  while printed(tab).is_empty() {
+    expect_followed(tab)
+    wait(1s)
+  }
+
+  tab.click("Pause")
+  tab.type("Rungs crossed", "0")
+  expect_followed(tab)
+  expect printed(tab) == []
+  skip_to_end(tab)
+  expect_followed(tab)
+  expect printed(tab) == ["A".repeat(80)]
+
+  tab.click("Show all")
+  expect not follows(tab) and shows_all(tab) and shows(tab, ["letter"])
+}
+
+test "in the form she's followed through edits, resizing and Start again, and the poster is the same" {
+  set_time_limit(120s)
+  tab = open_tab("/?from=europe&to=africa&message=miss u mum")
+  tab.set_frame_rate(4)
+  tab.click("Save poster")
+  tab.click("Follow her")
+  skip_to_end(tab)
+  tab.click("Save poster")
+  expect tab.downloads()[0].body == tab.downloads()[1].body
+
+  for (more, width) in [
+    ("!", 320),
+    (" so", 1600),
+    (" very much, and dad as well", 730),
+    (" x", 390),
+  ] {
+    tab.paste("Your message", more)
+    expect_followed(tab)
+    tab.resize(width, 800)
+    expect_followed(tab)
+  }
+
+  tab.click("Start again")
+  expect_followed(tab)
+  tab.type("They are in", "Oceania")
+  expect_followed(tab)
+  tab.paste("Your message", "w".repeat(40))
+  tab.resize(320, 800)
+  expect_followed(tab)
+}
+
+type Gesture = zoom_in | zoom_out | arrow_key | drag | double_click | wheel
+
+// She's still at the gate, so the view is against the chart's left edge, where some of these push
+// it.
+test "zooming or panning by hand stops following, and leaves the chart zoomed" {
+  set_time_limit(120s)
+  tab = on_phone("/?view=card&message=hi")
+  for gesture in Gesture.all {
+    tab.click("Start again")
+    expect follows(tab)
+    match gesture {
+      :zoom_in => tab.click("Zoom in")
+      :zoom_out => tab.click("Zoom out")
+      :arrow_key => tab.press_in(css(chart_frame), "left")
+      :drag => {
+        tab.finger_down(css(chart_frame), 100, 100)
+        tab.finger_move(css(chart_frame), 160, 100)
+        tab.finger_up()
+      }
+      :double_click => tab.double_click(css(chart_frame))
+      :wheel => tab.scroll_by(css(chart_frame), 0, 40)
+    }
+
+    wait(1s)
+    expect (gesture, follows(tab)) == (gesture, false)
+    expect gesture == :double_click or letter_pixels(tab) > 20.0
+    tab.click("Follow her")
+    expect_followed(tab)
+  }
 }

@@ -22,7 +22,8 @@ pub fn width_of(words: Str) -> F64 {
   var width = 0.0
   for character in unicode.graphemes(unicode.nfd(words)) {
     base = character.chars.list()[0]
-    width += widths.first_where(((letters, _)) => letters.contains("{base}"))?.1 else guessed_width(character)
+    width += widths.first_where(((letters, _)) => letters.contains("{base}"))?.1
+      else guessed_width(character)
   }
 
   width
@@ -37,9 +38,14 @@ fn guessed_width(character: Str) -> F64 {
 // One line in the middle of this room, as large as will fit.
 pub fn centred_in(room: Area, words: Str) -> Label {
   // Accents can be piled on a letter, above it or below.
-  pile = unicode.graphemes(words).list()
-    .map(character => character.chars.list().count(letter => unicode.mark_category(letter) is not none))
-    .max() else 0
+  pile = unicode.graphemes(words)
+      .list()
+      .map(
+        character => character.chars.list()
+          .count(letter => unicode.mark_category(letter) is not none)
+      )
+      .max()
+    else 0
   height = 1.7 + 0.6 * F64(max(pile - 2, 0))
   size = (min(room.width / width_of(words), room.height / height) * 10.0).floor() / 10.0
   Label {
