@@ -222,3 +222,22 @@ test "Forward has all of a reply that was typed faster than the address may chan
   tab.forward()
   expect tab.value("Your message") == words
 }
+
+test "whatever its reader presses, the card is the same" {
+  set_time_limit(120s)
+  tab = on_phone("/?view=card&sender=Ana&message=hi")
+  (link, poster) = (tab.address(), saved_poster(tab))
+  for button in ["Hurry, calmly", "Pause", "Zoom in", "Follow her", "Start again", "Copy link"] {
+    tab.click(button)
+    tab.press("x")
+  }
+
+  skip_to_end(tab)
+  expect tab.address() == link and saved_poster(tab) == poster
+  expect tab.is_visible("From Ana") and printed(tab) == ["HI"]
+}
+
+test "nothing that its reader does disturbs her" {
+  set_time_limit(120s)
+  on_phone("/?view=card&sender=Ana&message=hi").run_random_steps(40)
+}

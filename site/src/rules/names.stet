@@ -19,6 +19,8 @@ spec fn is_tidy(letters: [Char]) -> Bool {
   }
 }
 
+spec fn without_blanks(letters: [Char]) -> [Char] { letters.filter(letter => not is_blank(letter)) }
+
 table is_blank(letter: Char) -> Bool {
   '\u{0}'..=' ' or '\u{7f}'..='\u{a0}' or '\u{1680}' or '\u{2000}'..='\u{200a}' => true
   '\u{2028}' or '\u{2029}' or '\u{202f}' or '\u{205f}' or '\u{3000}' => true
@@ -36,11 +38,13 @@ pub fn Name.new(typed: Str) -> Name {
 }
 
 fn tidied(typed: [Char]) -> Name {
-  claim result.letters.filter(letter => not is_blank(letter))
-    == typed.filter(letter => not is_blank(letter))
+  claim without_blanks(result.letters) == without_blanks(typed)
 
   var letters = List<Char>(), is_new_word = false
-  for letter in typed {
+  for at, letter in typed {
+    invariant is_tidy(letters) and not (is_new_word and letters.is_empty())
+    invariant without_blanks(letters) == without_blanks(typed[..at])
+
     if is_blank(letter) {
       is_new_word = not letters.is_empty()
     } else {
