@@ -38,14 +38,7 @@ fn guessed_width(character: Str) -> F64 {
 // One line in the middle of this room, as large as will fit.
 pub fn centred_in(room: Area, words: Str) -> Label {
   // Accents can be piled on a letter, above it or below.
-  pile = unicode.graphemes(words)
-      .list()
-      .map(
-        character => character.chars.list()
-          .count(letter => unicode.mark_category(letter) is not none)
-      )
-      .max()
-    else 0
+  pile = unicode.graphemes(words).list().map(accents_on).max() else 0
   height = 1.7 + 0.6 * F64(max(pile - 2, 0))
   size = (min(room.width / width_of(words), room.height / height) * 10.0).floor() / 10.0
   Label {
@@ -54,4 +47,8 @@ pub fn centred_in(room: Area, words: Str) -> Label {
     size,
     width: width_of(words) * size,
   }
+}
+
+fn accents_on(character: Str) -> Int {
+  character.chars.list().count(letter => unicode.mark_category(letter) is not none)
 }

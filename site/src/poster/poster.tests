@@ -175,3 +175,10 @@ test "whatever the names, the dedication is one whole text, within its room" (
   expect words.width is some(width) and 0.0 < width <= 1100.01
   expect_plain_picture(element("svg", [("x", "0")], content: svg.still([dedication(names)])))
 }
+
+test "a pile of accents makes the dedication smaller, though Vietnamese doesn't" {
+  sizes = ["Viet", "Vie\u{323}\u{302}t", "a{"\u{301}".repeat(23)}"].map(
+    name => dedication(named("", name)).labels[0].size
+  )
+  expect sizes[1] == sizes[0] and sizes[2] * (1.0 + 23.0 * 0.25) <= dedication_room.height / 2.0
+}
