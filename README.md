@@ -4,12 +4,14 @@ Type a message, and it becomes monkey bars between two continents. A passenger f
 safety card crosses them hand over hand, colouring each stroke. If the words run out, she dangles
 and a life vest is demonstrated. If they reach land, someone takes her coat.
 
+Send its link, and the card is delivered to someone who can watch it on a phone, and reply.
+
 It's a web page of HTML and SVG, written in Stet. Stet's pages are experimental, and this one and
 its posters have only been tried in Chromium.
 
     stet run --watch     # serves it at http://127.0.0.1:8080
-    stet test            # runs the tests, a few of which need Chromium
-    stet test --scripts  # also plays saved posters and checks the focus rings, in Chromium
+    stet test            # runs the tests, some of which need Chromium
+    stet test --scripts  # also checks saved posters, following and the focus rings, in Chromium
     stet prove           # proves the claims
     stet release         # writes the site to site/dist
 
@@ -19,14 +21,15 @@ Choose where you are and where they are, and type. The numbered buoys show the l
 You can pause her, hurry her, move her with the slider, and zoom the chart. Choosing the other
 end's continent turns the crossing round.
 
-- **Your name** and **Their name** are optional. They make the dedication, such as "For Grandma, from
-  Ana", and the recipient is the one who takes her coat.
+- **Your name** and **Their name** are optional. They make the dedication, such as "For Grandma,
+  from Ana", and the recipient is the one who takes her coat.
 - **Save poster** downloads one SVG file, which loops her whole journey when it's opened in a
   browser. It has no script. A viewer that can't animate SVG gets the journey's last frame, with
   the whale and the demonstrations stopped partway.
 - **Copy link** copies the address of the delivered card, which has `view=card`. The message and the
-  names are always kept in the address, so the page's host and your browser's history can see them. A
-  line or page break in a link's message becomes one space.
+  names are always kept in the address, so the page's host and your browser's history can see them.
+  A line or page break in a link's message becomes one space. If the browser won't copy, the card
+  shows the link.
 - **The delivered card** has the dedication in place of the form, and prints the message once she has
   arrived or dangles. **Reply** opens an empty form with the continents and the names exchanged.
 - **Follow her** zooms in and glides after her, until you zoom or pan by hand. It starts on in a
@@ -69,7 +72,11 @@ end's continent turns the crossing round.
 - The codes that override the direction of text count as control characters, so that one name can't
   turn the other round. So do U+FFFE and U+FFFF, which an SVG file can't hold. A name with nothing
   visible in it is no name.
-- A long dedication is printed smaller on the poster, on one line.
+- A long dedication is printed smaller on the poster, on one line. It's held to a width that's
+  worked out without measuring, so that everyone saves the same file. Scripts other than Latin may
+  be a little squeezed or stretched by that.
+- Followed letters are 44 px tall, or more on a large chart. On a chart that's under 250 px wide
+  they're below 40 px, since keeping all of her in view comes first.
 - The delivered chart is the sender's, so it keeps the buoys and the sign for the missing letters.
 - Reply, Back and Forward each open a card afresh: she isn't paused or hurried, and the zoom and
   Follow her are as they'd be for a new visit.
@@ -147,6 +154,25 @@ say nothing of what the page or the poster draws, or of which rule a button call
   run or load anything. Seven saved files are played in Chromium, to check her grip between frames,
   the paint, the ending, the loop, and the picture that's left without animation.
 
+**Names are only print, and can't break a poster.**
+- *Proved:* A name has no character that XML forbids. Of the listed blanks and controls, it has only
+  single spaces between words. Tidying those loses and reorders nothing else.
+- *Only tested:* The list of blanks, the cut to 24, and the escaping of `<` and `&`. Names change
+  nothing on the poster but its dedication, and typing one doesn't move her. In eight saved files,
+  the dedication is whole and clear of its neighbours, and the line of continents is centred.
+
+**A link delivers the card that was written, and its reader can't change it.**
+- *Only tested:* A copied link gives the same names, bars and ending, and the very same poster. It
+  does so after the controls are used, and after a reply is written, reloaded and left. Forward has
+  all of the reply, however fast it was typed. With 24 Ws for each name and 80 for the message, the
+  card fits a phone of 390 by 800, and its ending doesn't shift the controls.
+
+**While she's followed, she's never out of view.**
+- *Only tested:* On sampled messages, and on tall stacks on all 42 crossings, all of her is in the
+  narrowest view twice in each swing, and so is the greeter when she arrives. On sampled messages,
+  the view has no jolts. In Chromium, she's in view with letters of 40 px or more through hurrying,
+  the slider, Start again, edits and resizing. Following doesn't change the poster.
+
 **Checked at run time,** wherever the compiler hasn't proved them: the two continents differ and
 have a sea lane, a line has two points, and each index and sum is in range. A failure panics.
 
@@ -154,13 +180,16 @@ have a sea lane, a line has two points, and each index and sum is in range. A fa
 
 In site/src:
 
-- **rules/** has the geography, the alphabet, the route and her movement, with no vars or views.
-  Its `Trip` holds all that has to agree.
+- **rules/** has the geography, the alphabet, the route, her movement and the names, with no vars or
+  views. Its `Trip` holds all that has to agree, and knows nothing of the names or the zoom.
 - **art/** turns those into sprites, which are plain data.
 - **poster/** writes the sprites as an animated SVG file.
 - **card.stet** keeps the page's one Trip, and the files beside it draw the same sprites on the page.
+  **ocean.stet** keeps the zoom, and aims it at her while she's followed.
 
-test/poster.mjs plays saved posters, and test/focus.mjs checks that each control shows when it has
-the keyboard. They're JavaScript, since a page test can't open a saved file or read the screen.
+test/poster.mjs plays saved posters, and test/lettering.mjs measures their words. test/following.mjs
+watches each frame while she's followed, and test/focus.mjs checks that each control shows when it
+has the keyboard. They're JavaScript, since a page test can't open a saved file, keep real time or
+read the screen.
 
 It uses Stet's look, icons, toasts and extra/zoomable. No other ready-made part fitted.
