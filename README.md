@@ -169,9 +169,10 @@ say nothing of what the page or the poster draws, or of which rule a button call
 
 **While she's followed, she's never out of view.**
 - *Only tested:* On sampled messages, and on tall stacks on all 42 crossings, all of her is in the
-  narrowest view twice in each swing, and so is the greeter when she arrives. On sampled messages,
-  the view has no jolts. In Chromium, she's in view with letters of 40 px or more through hurrying,
-  the slider, Start again, edits and resizing. Following doesn't change the poster.
+  narrowest and the widest view twice in each swing, clear of the zoom buttons, and so is the
+  greeter when she arrives. The view stops at the chart's edges, and on sampled messages has no
+  other jolts. In Chromium, she's in view with letters of 40 px or more through hurrying, the
+  slider, Start again, edits and resizing. Following doesn't change the poster.
 
 **Checked at run time,** wherever the compiler hasn't proved them: the two continents differ and
 have a sea lane, a line has two points, and each index and sum is in range. A failure panics.

@@ -22,7 +22,8 @@ pub var is_following = false
 // The zoom that following last chose. If `zoom` differs from it, that was done by hand.
 var aimed = Zoom()
 
-live zoom_on_her = zoom_to(following.in_view(card.course, card.position.progress, @chart_pixels))
+live zoom_on_her =
+  zoom_to(following.in_view(card.course, card.frame, card.position.progress, @chart_pixels))
 
 // On a phone, following a long message goes closer than a hand otherwise may.
 live closest = max(closest_by_hand, @zoom.scale * (if @is_following { 2.0 } else { 1.0 }))

@@ -79,6 +79,7 @@ fn letter_pixels(tab: BrowserTab) -> F64 {
 
 fn expect_followed(tab: BrowserTab) {
   expect follows(tab) and letter_pixels(tab) >= 40.0
+  expect is_within(tab.bounding_box(css(chart_frame)), tab.bounding_box(css("#ocean")))
   expect shows(tab, ["head", "hand", "arm", "coat", "cardigan", "leg"])
 }
 

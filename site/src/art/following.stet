@@ -26,10 +26,15 @@ pub fn has_small_letters(frame: Area, chart_pixels: F64) -> Bool {
   letter_height * chart_pixels / frame.width < small_letter
 }
 
-// Near a shore, this may reach past the frame.
-pub fn in_view(course: Course, progress: Int, chart_pixels: F64) -> Area {
+pub fn in_view(course: Course, frame: Area, progress: Int, chart_pixels: F64) -> Area {
   width = (chart_pixels * letter_height / followed_letter).clamp(narrowest, widest)
-  Area.centred(average_hold(course, progress) + drop, width, width / map.aspect)
+  height = width / map.aspect
+
+  // The view stops just short of the frame's edge, so that a pan toward the edge still moves it,
+  // and is noticed.
+  inset = point(width / 2.0 + 1.0, height / 2.0 + 1.0)
+  middle = average_hold(course, progress) + drop
+  Area.centred(middle.max(frame.at(0, 0) + inset).min(frame.at(1, 1) - inset), width, height)
 }
 
 // Each hold's weight fades in and out along a cosine, and so the average has no jolts.
