@@ -26,6 +26,10 @@ end's continent turns the crossing round.
 - **Save poster** downloads one SVG file, which loops her whole journey when it's opened in a
   browser. It has no script. A viewer that can't animate SVG gets the journey's last frame, with
   the whale and the demonstrations stopped partway.
+- With **Hurry, calmly** on, the form saves a hurried poster, whose name ends in `-hurried.svg`. She
+  crosses at four times her pace, and the colouring and the close-up keep up. All else keeps its
+  speed. In either poster she waits 1 s and rests at least 5 s, and the loop is the shortest multiple
+  of 6 s that holds all that. Pause and the slider make no difference to a poster.
 - **Copy link** copies the address of the delivered card, which has `view=card`. The message and the
   names are always kept in the address, so the page's host and your browser's history can see them.
   A line or page break in a link's message becomes one space. If the browser won't copy, the card
@@ -78,6 +82,8 @@ end's continent turns the crossing round.
 - Followed letters are 44 px tall, or more on a large chart. On a chart that's under 250 px wide
   they're below 40 px, since keeping all of her in view comes first.
 - The delivered chart is the sender's, so it keeps the buoys and the sign for the missing letters.
+- A delivered card saves the ordinary poster even while she's hurried, since nothing that its reader
+  does may change the card, and that includes its poster. A link doesn't carry the sender's hurry.
 - Reply, Back and Forward each open a card afresh: she isn't paused or hurried, and the zoom and
   Follow her are as they'd be for a new visit.
 
@@ -153,6 +159,11 @@ say nothing of what the page or the poster draws, or of which rule a button call
 - *Only tested:* On every crossing, a poster has only listed elements and attributes, which can't
   run or load anything. Seven saved files are played in Chromium, to check her grip between frames,
   the paint, the ending, the loop, and the picture that's left without animation.
+
+**A hurried poster shows the whole journey.** She colours every stroke, and arrives or dangles just
+as in the ordinary one.
+
+**Without animation, a hurried poster is the same picture as the ordinary one.**
 
 **Names are only print, and can't break a poster.**
 - *Proved:* A name has no character that XML forbids. Of the listed blanks and controls, it has only
