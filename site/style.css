@@ -21,7 +21,7 @@ body { margin: 0; padding: 12px; }
   display: grid;
   grid-template-columns: minmax(0, 1fr);
   gap: 10px;
-  max-width: max(1040px, (100dvh - 250px) * 2.2);
+  max-width: max(1040px, (100dvh - 251px) * 2.2);
   margin: auto;
   padding: 0 16px 14px;
   overflow: hidden;
@@ -82,7 +82,7 @@ h1, h2, p { margin: 0; }
 
 .form .swap { width: 44px; }
 .form .name input { letter-spacing: normal; text-transform: none; }
-.form .message input { font-size: 1.3rem; letter-spacing: 0.04em; text-transform: uppercase; }
+.form .message input { font-size: 1.1rem; letter-spacing: normal; text-transform: uppercase; }
 
 .announcements { display: flex; flex-wrap: wrap; gap: 0 1em; font-size: 1rem; font-weight: 700; }
 .announcements p { overflow-wrap: anywhere; }
@@ -172,6 +172,7 @@ h1, h2, p { margin: 0; }
   .announcements { min-height: 3em; align-content: center; font-size: 0.85rem; }
   .form .name + .name { grid-column: 3; }
   .form .message { grid-column: 1 / -1; }
+  .form .message input { font-size: 1.3rem; letter-spacing: 0.04em; }
   .panels { grid-template-columns: minmax(0, 1fr); }
   .insets { grid-template-columns: repeat(3, 1fr); gap: 6px; }
 

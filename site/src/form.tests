@@ -106,3 +106,11 @@ test "the recipient takes her coat, and a name needs no tubing" {
   expect tab.texts(css(".announcements p"))
     == ["She has arrived in Lisbon. 李 is there to take her coat."]
 }
+
+test "at 1280 by 800 the box shows all of a birthday greeting, and the page doesn't scroll" {
+  tab = open_tab("/?from=europe&to=oceania&sender=Ana&recipient=Grandma&message=")
+  tab.resize(1280, 800)
+  tab.paste("Your message", "Happy birthday Grandma, I miss you so much")
+  expect not tab.overflows_horizontally(css("html, #message"))
+  expect tab.bounding_box(css("html")).height <= 800.0
+}
