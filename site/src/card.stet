@@ -4,7 +4,7 @@ import ./address
 import ./art/map
 import ./art/sprite { loop_time, still_time }
 import ./rules/crossing { Crossing }
-import ./rules/journey { swing_time }
+import ./rules/journey { hurried_pace, swing_time }
 import ./rules/names { Name, Names }
 import ./rules/trip { Trip }
 
@@ -39,7 +39,7 @@ pub live pose = @trip.pose()
 pub var is_paused = false
 pub var is_hurrying = false
 
-live pace: u8 = if @is_paused { 0 } else if @is_hurrying { 4 } else { 1 }
+live pace: u8 = if @is_paused { 0 } else if @is_hurrying { hurried_pace } else { 1 }
 
 // Someone who has asked for less motion is shown how each journey ends, until they press Play.
 var shows_ending = false

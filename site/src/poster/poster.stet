@@ -11,6 +11,7 @@ import ../rules/message { Message }
 import ../rules/names { Names }
 import ./lettering
 import ./reel
+import ./schedule { Pace }
 import ./svg { element }
 
 const sheet = Area { left: 0, top: 0, width: 1200, height: 1580 }
@@ -21,7 +22,7 @@ pub fn file_name(crossing: Crossing) -> Text {
   "in-the-event-of-ocean-{crossing.from.name}-to-{crossing.to.name}.svg".replace("_", "-")
 }
 
-pub fn markup(crossing: Crossing, message: Message, names: Names) -> Text {
+pub fn markup(crossing: Crossing, message: Message, names: Names, pace: Pace = :usual) -> Text {
   chart = Chart(crossing)
   course = Course(chart, message)
   frame = map.framing(chart, course)
@@ -31,10 +32,10 @@ pub fn markup(crossing: Crossing, message: Message, names: Names) -> Text {
     element("title", [], content: svg.escaped("In the Event of Ocean: {message.text()}"))
   content.add(svg.still([heading(), dedication(names), footer(crossing, message)]))
   content.add(svg.still(continents(crossing)))
-  content.add(panel(main_panel, frame, reel.ocean(chart, course, frame, missing)))
+  content.add(panel(main_panel, frame, reel.ocean(chart, course, frame, missing, pace)))
   for i, inset in demonstrations.insets(course) {
     area = Area { left: 50.0 + F64(i) * 374.0, top: 1192, width: 352, height: 176 }
-    content.add(panel(area, inset_area, reel.demonstration(inset, chart, course)))
+    content.add(panel(area, inset_area, reel.demonstration(inset, chart, course, pace)))
     content.add(svg.still([caption(i + 1, inset, area)]))
   }
 

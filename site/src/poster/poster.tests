@@ -26,7 +26,7 @@ fn tracks(text: Str, name: Str, length: Int) -> List<List<(Int, Str)>> {
 test "a hand stays on each rung in turn, for the whole of its swing" {
   for typed in ["hi", "I am bringing the good biscuits"] {
     course = across_atlantic(typed)
-    end = reel.running_time(course)
+    end = schedule.running_time(course, :usual) / 1000
     text = markup(atlantic(), Message(typed), Names {})
     hands = tracks(text, "hand", end)
     for i, rung in course.holds {

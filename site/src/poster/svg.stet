@@ -3,6 +3,9 @@
 import codec
 import ../art/sprite { Label, Shape, Sprite, coordinates, dash_offset, drawing_dashes, number }
 
+// A frame's time is in microseconds.
+pub const millisecond = 1000
+
 const special = ascii_set(`&<>"`)
 
 pub fn escaped(text: Str) -> Text { codec.escape_markup(text, special) }
@@ -18,12 +21,11 @@ pub fn still(sprites: [Sprite]) -> Text {
 }
 
 // Draws a frame at each of these times, which run from 0 to the end of the loop, and glides between
-// them. Every frame needs the same parts. A viewer that can't animate shows the one at
-// `still_time`.
-pub fn looping(times: [Int], still_time: Int, draw: fn(Int) -> List<Sprite>) -> Text {
+// them. Every frame needs the same parts. A viewer that can't animate shows `picture`.
+pub fn looping(times: [Int], picture: [Sprite], draw: fn(Int) -> List<Sprite>) -> Text {
   frames = times.map(time => draw(time))
   var markup = ""
-  for i, sprite in draw(still_time) {
+  for i, sprite in picture {
     markup.add(Film { still: sprite, frames: frames.map(frame => frame[i]), times }.markup() + "\n")
   }
 
@@ -31,8 +33,8 @@ pub fn looping(times: [Int], still_time: Int, draw: fn(Int) -> List<Sprite>) -> 
 }
 
 // Moves markup that's already written, in the same way.
-pub fn sliding(times: [Int], still_time: Int, content: Str, place: fn(Int) -> Sprite) -> Text {
-  Film { still: place(still_time), frames: times.map(time => place(time)), times }.placed(content)
+pub fn sliding(times: [Int], picture: Sprite, content: Str, place: fn(Int) -> Sprite) -> Text {
+  Film { still: picture, frames: times.map(time => place(time)), times }.placed(content)
 }
 
 // One sprite, as it is at each moment.
@@ -128,7 +130,7 @@ fn timing(times: [Int], values: [Text]) -> List<(Literal, Text)>? {
   [
     ("values", needed.map(i => values[i]).join(";")),
     ("keyTimes", needed.map(i => number(F64(times[i]) / F64(times[last]), places: 6)).join(";")),
-    ("dur", "{times[last]}ms"),
+    ("dur", "{times[last] / millisecond}ms"),
     ("repeatCount", "indefinite"),
   ]
 }

@@ -6,10 +6,13 @@ test "lettering is escaped" {
   expect still([sign]).contains(">&lt;a&gt; &amp; &quot;b&quot;</text>")
 }
 
+fn dot(x: Int) -> List<Sprite> {
+  [Sprite { name: "dot", shapes: [line("M0 0h1", :white, 2)], at: point(F64(x), 5) }]
+}
+
 test "only what changes is animated, and a pause takes two frames" {
-  markup = looping([0, 100, 200, 300, 400], 400, time => {
-    [Sprite { name: "dot", shapes: [line("M0 0h1", :white, 2)], at: point(F64(min(time, 100)), 5) }]
-  })
+  times = List.filled_by(5, i => i * 100 * millisecond)
+  markup = looping(times, dot(100), time => dot(min(time / millisecond, 100)))
 
   expect markup
     == `<g data-name="dot" opacity="1"><g transform="translate(100 5)">`

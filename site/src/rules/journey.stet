@@ -4,6 +4,9 @@ import ./course { Bar, Course, hold_after }
 pub const swing_time = 250
 pub const rise_time = 600
 
+// How many times as fast she goes when she's hurried, on the page or in a poster.
+pub const hurried_pace = 4
+
 // How long she takes to lower her free hand at the end of the bars, or to raise it again.
 pub const settle_time = 400
 
