@@ -5,11 +5,16 @@ import ./address
 import ./card
 import ./ocean
 import ./poster/poster
+import ./poster/schedule { Pace }
 
 fn save_poster() {
-  markup = poster.markup(card.crossing, card.reading.message, card.names)
-  Files.download(Files.from_bytes(poster.file_name(card.crossing), "image/svg+xml", markup))
-  toasts.show("Your poster is ready. Open it in a browser to see it move.", kind: :success)
+  // Nothing that its reader does may change a delivered card, and that includes its poster.
+  pace: Pace = if card.is_hurrying and not card.is_delivered { :hurried } else { :usual }
+  markup = poster.markup(card.crossing, card.reading.message, card.names, pace: pace)
+  Files.download(Files.from_bytes(poster.file_name(card.crossing, pace), "image/svg+xml", markup))
+
+  saved = if pace == :hurried { "hurried poster" } else { "poster" }
+  toasts.show("Your {saved} is ready. Open it in a browser to see it move.", kind: :success)
 }
 
 action copy_link() {

@@ -18,8 +18,9 @@ const sheet = Area { left: 0, top: 0, width: 1200, height: 1580 }
 const dedication_room = Area { left: 50, top: 334, width: 1100, height: 80 }
 const main_panel = Area { left: 50, top: 510, width: 1100, height: 1100.0 / map.aspect }
 
-pub fn file_name(crossing: Crossing) -> Text {
-  "in-the-event-of-ocean-{crossing.from.name}-to-{crossing.to.name}.svg".replace("_", "-")
+pub fn file_name(crossing: Crossing, pace: Pace) -> Text {
+  ending = if pace == :hurried { "-hurried.svg" } else { ".svg" }
+  "in-the-event-of-ocean-{crossing.from.name}-to-{crossing.to.name}{ending}".replace("_", "-")
 }
 
 pub fn markup(crossing: Crossing, message: Message, names: Names, pace: Pace = :usual) -> Text {
