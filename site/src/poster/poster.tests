@@ -24,14 +24,16 @@ fn tracks(text: Str, name: Str, length: Int) -> List<List<(Int, Str)>> {
 }
 
 test "a hand stays on each rung in turn, for the whole of its swing" {
+  // These times are in half milliseconds.
+  (pace, swing) = each((Pace.usual, 500), (Pace.hurried, 125))
   for typed in ["hi", "I am bringing the good biscuits"] {
     course = across_atlantic(typed)
-    end = schedule.running_time(course, :usual) / 1000
-    text = markup(atlantic(), Message(typed), Names {})
+    end = schedule.running_time(course, pace) / 500
+    text = markup(atlantic(), Message(typed), Names {}, pace: pace)
     hands = tracks(text, "hand", end)
     for i, rung in course.holds {
-      from = if i == 0 { 0 } else { 1000 + i * 250 }
-      to = if i == course.holds.size - 1 { end } else { 1250 + i * 250 }
+      from = if i == 0 { 0 } else { 2000 + i * swing }
+      to = if i == course.holds.size - 1 { end } else { 2000 + (i + 1) * swing }
       (track, spot) = (hands[i % 2], coordinates(rung))
       at = track.find_last_where(((time, _)) => time <= from) else panic("a track starts at 0")
       expect track[at].1 == spot and track[at + 1].1 == spot and track[at + 1].0 >= to
@@ -181,4 +183,63 @@ test "a pile of accents makes the dedication smaller, though Vietnamese doesn't"
     name => dedication(named("", name)).labels[0].size
   )
   expect sizes[1] == sizes[0] and sizes[2] * (1.0 + 23.0 * 0.25) <= dedication_room.height / 2.0
+}
+
+// The poster of this card at each pace.
+fn ordinary_and_hurried(crossing: Crossing, typed: Str) -> (Text, Text) {
+  (message, names) = (Message(typed), named("Ana", "Grandma"))
+  (markup(crossing, message, names), markup(crossing, message, names, pace: :hurried))
+}
+
+fn without_animation(text: Str) -> Text {
+  pieces = text.split_text("<animate").list()
+  rests = pieces[1..].map(piece => {
+    closing = piece.cut_text("</animate").1 else panic("an animation is closed")
+    closing.cut('>').1 else panic("a tag ends")
+  })
+
+  pieces[0] + rests.join("")
+}
+
+test "without animation, a hurried poster is the ordinary one, however she ends" {
+  set_time_limit(120s)
+  typed =
+    each("", "i", "hi", "see you in jun", "see you in june", "I am bringing the good biscuits")
+  (ordinary, hurried) = ordinary_and_hurried(atlantic(), typed)
+  expect_plain_picture(hurried)
+  expect without_animation(hurried) == without_animation(ordinary)
+  expect without_animation(hurried).contains(`data-name="hand"`)
+}
+
+test "the whale and insets 2 and 3 are just as they are in the ordinary poster" {
+  (ordinary, hurried) = ordinary_and_hurried(atlantic(), each("hi", "see you in june"))
+  chart = hurried.cut_text(`<g id="bars">`).0
+  insets = hurried.cut_text("</use>").1 else panic("it has a close-up")
+  expect chart.contains(`data-name="whale"`) and count_of(insets, "sky") == 2
+  expect ordinary.starts_with(chart) and ordinary.ends_with(insets)
+}
+
+test "hurried, each stroke is coloured in a quarter of the time" {
+  text = markup(atlantic(), Message("hi"), Names {}, pace: :hurried)
+
+  // These times are in tenths of a millisecond.
+  strokes = tracks(text, "paint", 120_000)
+  expect strokes.size == 6
+  expect strokes[0]
+    == [(0, "1.01"), (13_125, "1.01"), (13_750, "0.505"), (14_375, "0"), (120_000, "0")]
+  expect strokes[5].first_where(((_, offset)) => offset == "0") == (25_000, "0")
+}
+
+test "the hurried poster of 80 As loops in 84 s, ends all coloured, and has seven hyphens" {
+  set_time_limit(120s)
+  text = markup(Crossing(:europe, :africa), Message("a".repeat(80)), Names {}, pace: :hurried)
+  expect Set.of(attributes(text, "dur")) == Set.of(["6000ms", "84000ms"])
+  expect count_of(text, "letter") == 80 and count_of(text, "hyphen") == 7
+
+  // An A has two strokes.
+  strokes = tracks(text, "paint", 84_000)
+  expect strokes.size == 160
+  for stroke in strokes {
+    expect stroke[0] == (0, "1.01") and stroke.last() == (84_000, "0")
+  }
 }
