@@ -1,5 +1,6 @@
-// This runs in the tab that has a poster open, and reports what the browser draws.
-export async function watchPoster() {
+// This runs in the tab that has a poster open, and reports what the browser draws. It also
+// notes how her journey and the sideshows look at any times that it's given.
+export async function watchPoster(journeyTimes = [], sideshowTimes = []) {
   const poster = document.documentElement;
   const all = (selector) => [...document.querySelectorAll(selector)];
   const bars = document.getElementById("bars");
@@ -87,12 +88,18 @@ export async function watchPoster() {
   const loopDrift = difference(at(2125, everything), at(2 * length + 2125, everything));
   const lastFrame = at(length - 0.1, journey);
   const tellingFrame = at(3800, sideshows);
+  const journeys = journeyTimes.map((time) => at(time, journey));
+  const shows = sideshowTimes.map((time) => at(time, sideshows));
 
   // A viewer that can't animate ignores these elements. A copy has no values left over from them.
   const still = poster.cloneNode(true);
   for (const animation of still.querySelectorAll("animate, animateTransform")) animation.remove();
   poster.replaceWith(still);
-  const stillDrift = difference([...lastFrame, ...tellingFrame], everything());
+  const picture = everything();
+  const stillDrift = difference([...lastFrame, ...tellingFrame], picture);
 
-  return { playsUnasked, lettingGo, strayPaint, paintings, start, end, loopDrift, stillDrift };
+  return {
+    playsUnasked, lettingGo, strayPaint, paintings, start, end, loopDrift, stillDrift,
+    length, journeys, shows, picture,
+  };
 }

@@ -1,0 +1,54 @@
+#!/usr/bin/env node
+// Saves each card's poster at both paces, and plays the hurried file against the ordinary one.
+import assert from "node:assert/strict";
+import { withTab } from "./support/chromium.mjs";
+import { openPoster } from "./support/saving.mjs";
+import { watchPoster } from "./support/watching.mjs";
+
+// Each has the time at which she gets to the end of the bars when she's hurried, and both loops.
+const cards = [
+  ["north_america", "europe", "", 1000, [6000, 6000]],
+  ["north_america", "europe", "hi", 2500, [12_000, 12_000]],
+  ["north_america", "europe", "see you in june", 10_312.5, [48_000, 18_000]],
+  ["europe", "oceania", "Happy birthday Grandma, I miss you so much", 25_125, [108_000, 36_000]],
+];
+
+// The same moments of her wait, her crossing and her rest, for a crossing that takes this long. The
+// rest has the greeter's welcome, the taking of her coat, and the vest as it appears and inflates.
+const moments = (crossing) => [
+  0, 820, 1000,
+  ...[0.013, 0.31, 0.57, 0.993].map((part) => 1000 + part * crossing),
+  ...[0, 330, 1130, 1370, 2330, 4990].map((rested) => 1000 + crossing + rested),
+];
+const sideshowTimes = [0, 1730, 4410, 11_020];
+
+function assertAlike(frames, others, tolerance, what) {
+  for (const [i, frame] of frames.entries()) {
+    assert.equal(frame.length, others[i].length);
+    const drift = frame.reduce((most, x, at) => Math.max(most, Math.abs(x - others[i][at])), 0);
+    assert.ok(drift <= tolerance, `${what} is ${drift} off at moment ${i}`);
+  }
+}
+
+await withTab(process.env.SITE, async (tab) => {
+  for (const [from, to, message, ending, loops] of cards) {
+    console.log(`${from} to ${to}: ${message}`);
+    const card = { from, to, message, sender: "Ana", recipient: "Grandma" };
+    await openPoster(tab, card);
+    const ordinary = await tab.run(watchPoster, moments(4 * (ending - 1000)), sideshowTimes);
+    await openPoster(tab, card, { isHurried: true });
+    const hurried = await tab.run(watchPoster, moments(ending - 1000), sideshowTimes);
+
+    assert.deepEqual([ordinary.length, hurried.length], loops);
+    assert.ok(hurried.playsUnasked);
+    assert.deepEqual(hurried.lettingGo, [], "she has no hand on a rung");
+    assert.deepEqual(hurried.strayPaint, [], "a stroke is coloured out of her reach");
+    assert.deepEqual([hurried.start, hurried.end], [ordinary.start, ordinary.end]);
+    assert.ok(hurried.end.paint.every((part) => part === 1), "a stroke isn't coloured");
+    assert.ok(hurried.loopDrift < 0.05, `a later loop is ${hurried.loopDrift} off the first`);
+
+    assertAlike(hurried.journeys, ordinary.journeys, 0.05, "her journey");
+    assertAlike(hurried.shows, ordinary.shows, 0, "the whale or an inset");
+    assertAlike([hurried.picture], [ordinary.picture], 0, "the still picture");
+  }
+});
