@@ -24,12 +24,12 @@ end's continent turns the crossing round.
 - **Your name** and **Their name** are optional. They make the dedication, such as "For Grandma,
   from Ana", and the recipient is the one who takes her coat.
 - **Save poster** downloads one SVG file, which loops her whole journey when it's opened in a
-  browser. It has no script. A viewer that can't animate SVG gets the journey's last frame, with
-  the whale and the demonstrations stopped partway.
+  browser. It has no script. A viewer that can't animate SVG gets the ordinary poster's last
+  frame, with the whale and the demonstrations stopped partway.
 - With **Hurry, calmly** on, the form saves a hurried poster, whose name ends in `-hurried.svg`. She
   crosses at four times her pace, and the colouring and the close-up keep up. All else keeps its
-  speed. In either poster she waits 1 s and rests at least 5 s, and the loop is the shortest multiple
-  of 6 s that holds all that. Pause and the slider make no difference to a poster.
+  speed. In either poster she waits 1 s and rests at least 5 s, and the loop is the shortest
+  multiple of 6 s that holds all that. Pause and the slider make no difference to a poster.
 - **Copy link** copies the address of the delivered card, which has `view=card`. The message and the
   names are always kept in the address, so the page's host and your browser's history can see them.
   A line or page break in a link's message becomes one space. If the browser won't copy, the card
@@ -89,8 +89,9 @@ end's continent turns the crossing round.
 
 ## The rules
 
-The proofs are about the values in rules/, for calls that return. They don't rule out a panic, and
-say nothing of what the page or the poster draws, or of which rule a button calls.
+The proofs are about the values in rules/ and the poster's schedule, for calls that return. They
+don't rule out a panic, and say nothing of what the page or the poster draws, or of which rule a
+button calls.
 
 **She always has a hand on a rung.**
 - *Proved:* In every pose along the course, one hand is exactly on her current hold, and her hands
@@ -160,10 +161,18 @@ say nothing of what the page or the poster draws, or of which rule a button call
   run or load anything. Seven saved files are played in Chromium, to check her grip between frames,
   the paint, the ending, the loop, and the picture that's left without animation.
 
-**A hurried poster shows the whole journey.** She colours every stroke, and arrives or dangles just
-as in the ordinary one.
+**A hurried poster shows the whole journey.**
+- *Proved:* In the schedule, she waits 1 s, crosses at her usual pace or four times that, and then
+  rests by the clock. Its frames are in order, there's one on each of her holds, and in the last she
+  has rested at the end of the bars for 5 s or more. The loop is the shortest multiple of 6 s that
+  holds all that.
+- *Only tested:* The file follows that schedule. She keeps her grip, colours every stroke, and
+  arrives or dangles just as in the ordinary poster. The close-up keeps up, and her coat, her vest,
+  the whale and the other insets keep their speed. Four cards are played at both paces in Chromium.
 
 **Without animation, a hurried poster is the same picture as the ordinary one.**
+- *Only tested:* With their animations taken out, the two files are the same, whether she waits,
+  dangles or arrives.
 
 **Names are only print, and can't break a poster.**
 - *Proved:* A name has no character that XML forbids. Of the listed blanks and controls, it has only
@@ -173,10 +182,10 @@ as in the ordinary one.
   the dedication is whole and clear of its neighbours, and the line of continents is centred.
 
 **A link delivers the card that was written, and its reader can't change it.**
-- *Only tested:* A copied link gives the same names, bars and ending, and the very same poster. It
-  does so after the controls are used, and after a reply is written, reloaded and left. Forward has
-  all of the reply, however fast it was typed. With 24 Ws for each name and 80 for the message, the
-  card fits a phone of 390 by 800, and its ending doesn't shift the controls.
+- *Only tested:* A copied link gives the same names, bars and ending, and the very same ordinary
+  poster. It does so after the controls are used, and after a reply is written, reloaded and left.
+  Forward has all of the reply, however fast it was typed. With 24 Ws for each name and 80 for the
+  message, the card fits a phone of 390 by 800, and its ending doesn't shift the controls.
 
 **While she's followed, she's never out of view.**
 - *Only tested:* On sampled messages, and on tall stacks on all 42 crossings, all of her is in the
@@ -195,13 +204,13 @@ In site/src:
 - **rules/** has the geography, the alphabet, the route, her movement and the names, with no vars or
   views. Its `Trip` holds all that has to agree, and knows nothing of the names or the zoom.
 - **art/** turns those into sprites, which are plain data.
-- **poster/** writes the sprites as an animated SVG file.
+- **poster/** writes the sprites as an animated SVG file. Its schedule.stet says where she is when.
 - **card.stet** keeps the page's one Trip, and the files beside it draw the same sprites on the page.
   **ocean.stet** keeps the zoom, and aims it at her while she's followed.
 
-test/poster.mjs plays saved posters, and test/lettering.mjs measures their words. test/following.mjs
-watches each frame while she's followed, and test/focus.mjs checks that each control shows when it
-has the keyboard. They're JavaScript, since a page test can't open a saved file, keep real time or
-read the screen.
+test/poster.mjs plays saved posters, test/hurried.mjs compares the two paces, and test/lettering.mjs
+measures their words. test/following.mjs watches each frame while she's followed, and test/focus.mjs
+checks that each control shows when it has the keyboard. They're JavaScript, since a page test can't
+open a saved file, keep real time or read the screen.
 
 It uses Stet's look, icons, toasts and extra/zoomable. No other ready-made part fitted.
