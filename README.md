@@ -89,61 +89,64 @@ end's continent turns the crossing round.
 
 ## The rules
 
-The proofs are about the values in rules/ and the poster's schedule, for calls that return. They
-don't rule out a panic, and say nothing of what the page or the poster draws, or of which rule a
-button calls.
+What's proved is the working-out: which letters are built, where she is, and when. That the page and
+the poster draw what's worked out, and that each control does the right thing, is only tested. The
+proofs don't rule out a panic, or a calculation that never ends.
+
+A *hold* is a place where she puts a hand, and a letter's *link* is the plain bar that leads to it.
 
 **She always has a hand on a rung.**
-- *Proved:* In every pose along the course, one hand is exactly on her current hold, and her hands
-  take turns. Whatever is typed or pressed, a letter is all the way up before she reaches for it or
-  for the link to it.
+- *Proved:* Wherever she is on the bars, one hand is exactly on a hold, and her hands take turns. A
+  letter has fully risen before she reaches for it, or for the link to it.
 - *Only tested:* Each hold is another rung, within reach of the last. One hand takes hold before the
   other lets go, and her arms don't stretch. The hand that's drawn is on a rung that's drawn,
   through edits that bend the route and restack its rows.
 
 **She arrives exactly when the message is long enough.**
-- *Proved:* She has arrived exactly when letters × 400 km covers the distance and she's on the last
-  hold. Her hand is then at the top of the far gate, and every letter's holds are behind her. A
-  shorter course ends with its last letter, and there she's dangling. Every letter is up within 6 s,
-  and raising her hand takes at most 0.4 s of play. She then moves at her pace until the bars end,
-  and never faster. The count of missing letters is right, given the message's length.
-- *Only tested:* The distances, and all that's about land. On all 42 crossings, as they're drawn,
-  every possible last letter touches the far continent at the length needed. At each greater length,
-  that's tried with a closing `.` and `'`, and with sampled words. No letter of a shorter message
-  touches any land, its posts stand in the sea, and she comes to rest over water. Both gates and the
-  greeter stand on the chosen continents.
+- *Proved:* If the message covers the distance, at 400 km a letter, the bars end at the far gate.
+  She arrives when she gets there, having passed every letter. If it's shorter, she dangles from its
+  last letter, and the count of missing letters is right.
+- *Proved:* She doesn't get stuck. Every letter has risen within 6 s of the last edit, and she's
+  ready to go on after at most 0.4 s of play. She then keeps a steady pace to the end of the bars.
+- *Only tested:* The distances, the counting of spaces as letters, and all that's about land. On all
+  42 crossings, as they're drawn, every possible last letter touches the far continent at the length
+  needed. At each greater length, that's tried with a closing `.` and `'`, and with sampled words.
+  No letter of a shorter message touches any land, its posts stand in the sea, and she comes to rest
+  over water. Both gates and the greeter stand on the chosen continents.
 
 **The bars say what was typed.**
-- *Proved:* From the spelled letters on, the message, the route and the course have each one once
-  and in order, and there's tubing for all of them. Letters are lost only from the end of a message
-  of 79 or 80, which is then marked as cut short. Spaces are never doubled, or at either end.
-- *Only tested:* The spelling itself, where the spaces go, and the letters' shapes. Each Unicode
-  character is blank, or is built, or is named as it was typed, and none that's built splits a word
-  or makes up a digit.
+- *Proved:* Once the typing has been turned into the card's alphabet, the bars have each of those
+  letters once, in order. Letters are dropped only from the end, once 79 or 80 are built, and the
+  message is then marked as cut short. Spaces are never doubled, or at either end.
+- *Only tested:* Turning the typing into that alphabet, keeping the spaces between words, and the
+  letters' shapes. Each Unicode character is blank, or is built, or is named as it was typed, and
+  none that's built splits a word or makes up a digit.
 
 **Her journey belongs to the bars on the page.**
-- *Proved:* The course is always the one for the chart and the typing, and the journey always fits
-  it. An edit keeps the letters before the first that differs. If she's on one of those, she stays
-  as far from its end as she was, or at the start of its link if that has become too short. If
-  she's past them, she goes back to the end of the last, and if she hadn't set out, she stays at the
-  gate. Finishing a journey puts her at its end, with every letter up.
-- *Only tested:* The kept letters don't rise again. The controls and the announcements are right,
-  including the ocean that she's above. A reload keeps the card, though one that comes in the middle
-  of very fast typing can miss the last few keys.
+- *Proved:* The bars are always those for the present crossing and message, and she's always on
+  them. An edit never carries her over a new letter. If she's still among the letters before the
+  change, she keeps her place, as nearly as the new route allows. Otherwise she goes back to the
+  last of them, or to the near gate if there are none. Skipping to the ending, as reduced motion
+  does, puts her at the end of the bars with every letter risen.
+- *Only tested:* The letters before an edit don't rise again. The announcements are right, including
+  the ocean that she's above. A reload keeps the card, though one that comes in the middle of very
+  fast typing can miss the last few keys.
 
 **Every letter spans the same ocean.**
 - *Only tested:* From port to port, a span is 400 km on every chart, though a squared coast can be
   up to 250 km from its port. Letters are a span apart, on a curve too.
 
 **Extra words curve the route and stay readable.**
-- *Proved:* Breaking into rows loses and reorders no letter, and no row is too wide.
-- *Only tested:* On every crossing and at every length, letters run from left to right, lean by
-  under 30°, and don't touch. On sampled messages and tall stacks, the letters, posts, gates,
-  greeter and passenger are drawn inside the frame and clear of the signs and the zoom buttons.
+- *Proved:* Breaking into rows loses and reorders no letter, and no row has more letters than the
+  limit that's set for it.
+- *Only tested:* That limit, and all that makes the words readable. On every crossing and at every
+  length, letters run from left to right, lean by under 30°, and don't touch. On sampled messages
+  and tall stacks, the letters, posts, gates, greeter and passenger are drawn inside the frame and
+  clear of the signs and the zoom buttons.
 
 **There's a red hyphen at every break between two letters of a word, and nowhere else.**
-- *Proved:* A letter of the course has a hyphen exactly when a switchback follows it, and it and the
-  message's next character are both A to Z.
+- *Proved:* A letter has a hyphen exactly when a switchback follows it, and both it and the
+  message's next character are A to Z.
 - *Only tested:* The switchbacks are just where the rows break. A hyphen is red, rises and leans
   with its letter, stays inside the frame, and touches no letter, link, sign or zoom button. The
   chart, the close-up and the poster show it alike.
@@ -162,10 +165,9 @@ button calls.
   the paint, the ending, the loop, and the picture that's left without animation.
 
 **A hurried poster shows the whole journey.**
-- *Proved:* In the schedule, she waits 1 s, crosses at her usual pace or four times that, and then
-  rests by the clock. Its frames are in order, there's one on each of her holds, and in the last she
-  has rested at the end of the bars for 5 s or more. The loop is the shortest multiple of 6 s that
-  holds all that.
+- *Proved:* In a poster's schedule, she waits 1 s, crosses at her usual pace or four times that, and
+  rests at the end of the bars for 5 s or more. No hold is skipped, and her rest isn't sped up. The
+  loop is the shortest multiple of 6 s that holds all that.
 - *Only tested:* The file follows that schedule. She keeps her grip, colours every stroke, and
   arrives or dangles just as in the ordinary poster. The close-up keeps up, and her coat, her vest,
   the whale and the other insets keep their speed. Four cards are played at both paces in Chromium.
@@ -175,11 +177,12 @@ button calls.
   dangles or arrives.
 
 **Names are only print, and can't break a poster.**
-- *Proved:* A name has no character that XML forbids. Of the listed blanks and controls, it has only
-  single spaces between words. Tidying those loses and reorders nothing else.
-- *Only tested:* The list of blanks, the cut to 24, and the escaping of `<` and `&`. Names change
-  nothing on the poster but its dedication, and typing one doesn't move her. In eight saved files,
-  the dedication is whole and clear of its neighbours, and the line of continents is centred.
+- *Proved:* A name has no character that an SVG file can't hold. Its only blanks are single spaces
+  between words, and tidying its blanks loses and reorders nothing else.
+- *Only tested:* A name can't add markup or a script to a poster, since `<` and `&` are escaped. The
+  right characters count as blanks, and a name is otherwise kept, up to its 24 characters. Names
+  change nothing on the poster but its dedication, and typing one doesn't move her. In eight saved
+  files, the dedication is whole and clear of its neighbours, and the line of continents is centred.
 
 **A link delivers the card that was written, and its reader can't change it.**
 - *Only tested:* A copied link gives the same names, bars and ending, and the very same ordinary
