@@ -1,5 +1,43 @@
 # Reviews
 
+## 2027-01-08, second review, of commit 2d10d14
+
+No new bug was found. This looked where the review below didn't, on the built site in Chromium, with
+touch emulated. The code hasn't changed since that review, so its bug and questions are still open.
+
+### For the owner to decide
+
+1. **On a phone that's held sideways, trying to scroll loses her.** Open the delivered birthday card
+   at 844 by 390, and swipe up on the chart. That pans it and turns Follow her off, as the ticket
+   for following asks. But the page hadn't moved after twelve swipes, and Show all, Follow her and
+   Reply were all below the window. Only a swipe outside the chart scrolls, on the heading or a
+   margin of 17 px. So the scrolling in the earlier review's third question is hard to do.
+2. **The reader isn't told that a message was cut.** `Dear Grandma, we are all well and we miss you
+   very much. We land at Lisbon at 11:45. Bring a coat` is delivered as ending in AT 11, which looks
+   complete. The sender is told "The rest will not travel", but the copied link holds all of it.
+3. **The link that's shown when copying fails goes stale.** With the clipboard refused, press Copy
+   link, and then edit the message or press Reply. The notice stays, with the old card's link.
+   Each press adds another notice, and at 1280 by 800 they cover the end of the message box.
+4. **Back straight after Reply can leave the site.** Type a reply of 72 keys, 60 ms apart, and then
+   press Back, Reply and Back about 0.1 s apart. That goes to the page before the card. It didn't
+   happen at 0.25 s, unless the keys had no gap at all, so a person is unlikely to meet it.
+
+### What was tried, and held
+
+- Taps, a long press, a double tap, a pinch and a fling while she was followed. Composed typing, as
+  from a phone's keyboard, with Copy link in the middle of a word. The caret after Forward.
+- The slider while letters rise, while it's held, and with reduced motion.
+- 252 posters of random letters and marks, on all 42 crossings and at both paces. Each was sound
+  XML with its times in order. She never jumped, and had a hand on a rung in each sampled frame.
+- Posters of up to 3 MB, played in real time at 60 frames a second with their panels in step.
+  Posters in `<img>` and `<object>`, with Cyrillic, Arabic, Hebrew, Vietnamese and emoji names.
+- Links with a fragment or a tracking value, messages that look like addresses, and a link of 8,000
+  letters. Leaving the page and coming back, with and without the browser's page cache.
+- 224 quick, random steps of typing, Reply, Back and Forward, with a pause between Reply and Back.
+  Neither card lost or changed anything.
+- Widths from 280 to 3840 px, forced colours, a frozen tab, and 240 edits with no growth in memory
+  to speak of. With the processor slowed four times, she kept her pace, but a key took about 0.3 s.
+
 ## 2027-01-08, of commit 1b3e91b
 
 One bug was found. All of this was done on the built site, in Chromium.
