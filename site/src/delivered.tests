@@ -104,6 +104,25 @@ test "names are delivered as plain text, and only the form apologises" {
   expect saved_poster(tab) == saved_poster(form)
 }
 
+test "a kiss between two words is delivered as a space, which counts like any other" {
+  set_time_limit(120s)
+  form = open_tab("/?message=")
+  form.paste("Your message", "it is 5€50")
+  expect announced(form)
+    == ["Type 5 more letters to reach Lisbon.", "We regret that no tubing is carried for: €"]
+  form.type("Your message", "")
+  form.paste("Your message", "see you😘in june")
+  expect announced(form)[1..] == ["We regret that no tubing is carried for: 😘"]
+  link = copy_link(form)
+  form.close()
+
+  tab = on_phone(link)
+  skip_to_end(tab)
+  expect announced(tab) == ["She has arrived in Lisbon. Someone is there to take her coat."]
+  expect printed(tab) == ["SEE YOU IN JUNE"]
+  expect saved_poster(tab).contains(">15 letters required. 15 supplied. You are expected.<")
+}
+
 test "a recipient of three spaces is nobody, and someone takes her coat" {
   set_time_limit(120s)
   tab = on_phone("/?view=card&sender=A%00%0AB&recipient=+++&message=see+you+in+june")

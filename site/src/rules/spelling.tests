@@ -25,6 +25,20 @@ test built_and_named {
   "æœþðđłø “–—” ‘♡"                 => (`AEOETHDDLO "--" '♥`, "")
 }
 
+test "what's left out between two letters or digits is one space, and elsewhere nothing" {
+  (typed, built, named) = each(
+    ("see you😘in june", "SEE YOU IN JUNE", "😘"),
+    ("it is 5€50", "IT IS 5 50", "€"),
+    ("2×3", "2 3", "×"),
+    ("café😘😘Søren", "CAFE SOREN", "😘"),
+    ("hi😘!", "HI!", "😘"),
+    ("😘hi 😘 mum😘", "HI MUM", "😘"),
+    ("$20", "20", "$"),
+    ("I❤️U", "I♥U", ""),
+  )
+  expect built_and_named(typed) == (built, named)
+}
+
 test "every character is built, or is named as it was typed, unless it's blank" {
   set_time_limit(120s)
   for code in 0..=0x10ffff {
