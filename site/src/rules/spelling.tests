@@ -59,23 +59,49 @@ test "every character is built, or is named as it was typed, unless it's blank" 
 
 expect built_and_named(every_letter.lower_ascii()) == (every_letter, "")
 
-table Key  | typed: Str | built: Str {
-  letter   | "a"        | "A"
-  digit    | "7"        | "7"
-  space    | " "        | " "
-  accented | "e\u{301}" | "E"
-  double   | "ß"        | "SS"
-  acute    | "´"        | "'"
-  half     | "½"        | ""
-  syllable | "안"       | ""
-  flag     | "🇳🇿"       | ""
+test "no character vanishes from between two digits, unless it's an accent or is invisible" {
+  set_time_limit(120s)
+  for code in 0..=0x10ffff {
+    character = Char.of(code) else continue
+    is_joined = spell("1{character}2").letters == ['1', '2', ' ']
+    if is_joined {
+      expect unicode.mark_category(character) is not none or unicode.is_default_ignorable(character)
+    }
+  }
+}
+
+// A key that's left out has nothing built, not even "".
+table Key   | typed: Str | built: Str? {
+  letter    | "a"        | "A"
+  digit     | "7"        | "7"
+  space     | " "        | " "
+  accented  | "e\u{301}" | "E"
+  double    | "ß"        | "SS"
+  acute     | "´"        | "'"
+  stop      | "."        | "."
+  heart     | "❤️"       | "♥"
+  mixed     | "ŉ"        | "'N"
+  invisible | "\u{ad}"   | ""
+  half      | "½"        | none
+  syllable  | "안"       | none
+  flag      | "🇳🇿"       | none
 }
 
 type Keys = List<Key> where it.size <= 40
 
-test "a character's neighbours make no difference to it" (keys: Keys) {
-  built = keys.map(key => key.built).join("").words().list().join(" ")
-  named = Set.of(keys.filter(key => key.built.is_empty()))
+fn letters_of(keys: [Key]) -> List<Char> { keys.filter_map(key => key.built).join("").chars.list() }
+
+fn stands_inside_word(keys: [Key], at: Int) -> Bool {
+  neighbours = [letters_of(keys[..at]).last(), letters_of(keys[at..]).first()]
+  neighbours.all(letter => letter is some('A'..='Z' | '0'..='9'))
+}
+
+test "each character is built as it is alone, and what's left out never joins a word" (keys: Keys) {
+  pieces = List.filled_by(
+    keys.size,
+    at => keys[at].built else (if stands_inside_word(keys, at) { " " } else { "" }),
+  )
+  named = Set.of(keys.filter(key => key.built is none))
   expect built_and_named(keys.map(key => key.typed).join(""))
-    == (built, named.map(key => key.typed).join(" "))
+    == (pieces.join("").words().list().join(" "), named.map(key => key.typed).join(" "))
 }
