@@ -51,6 +51,10 @@ end's continent turns the crossing round.
   out whole, and the card names it as it was typed. That includes ½ and ², which would read as other
   numbers. Anything past 80 letters is left out too, and the card says so. It also says when the
   message box, which holds 240 characters, is full.
+- Where left-out characters stand between two that are built as A to Z or 0 to 9, one space is
+  built, so 5€50 is 5 50. Elsewhere they leave nothing. So a word with an unbuildable letter inside
+  it is split too. A letter's accents and invisible characters split nothing, but an accent that's
+  typed as a character of its own, such as ^ or ¨, is left out like any other.
 - Each pair of continents has one great-circle route by sea, even if they're neighbours. The Earth is
   turned so that she always goes from left to right. The coasts are freehand.
 - A letter is nearly 400 km tall, and she's taller. So each chart pushes the coasts back from its
@@ -121,6 +125,10 @@ A *hold* is a place where she puts a hand, and a letter's *link* is the plain ba
 - *Only tested:* Turning the typing into that alphabet, keeping the spaces between words, and the
   letters' shapes. Each Unicode character is blank, or is built, or is named as it was typed, and
   none that's built splits a word or makes up a digit.
+
+**Leaving something out never joins two letters or digits.**
+- *Only tested:* No Unicode character vanishes from between two digits, unless it's an accent or is
+  invisible. On sampled typing, a space is built just where one is called for.
 
 **Her journey belongs to the bars on the page.**
 - *Proved:* The bars are always those for the present crossing and message, and she's always on

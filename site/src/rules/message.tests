@@ -2,7 +2,7 @@ expect Message("  see   you\tsoon ").text() == "SEE YOU SOON"
 expect Message("        ").letters.is_empty()
 expect Message("Grüße, Søren… it’s me ❤️").text() == "GRUSSE, SOREN... IT'S ME ♥"
 
-test "what can't be built is named once, and leaves no gap" {
+test "what can't be built is named once, and doubles no space" {
   reading = read_typing("a 🐋 b 🐋 %")
   expect reading.message.text() == "A B"
   expect reading.left_out == ["🐋", "%"]

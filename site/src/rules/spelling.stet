@@ -12,11 +12,18 @@ pub type Spelling {
 pub fn spell(typed: Str) -> Spelling {
   var spelling = Spelling {}
   for word in unicode.words(typed) {
+    var is_after_gap = false
     for character in unicode.graphemes(word) {
       if letters_for(character) is some(letters) {
+        if letters.is_empty() { continue }
+
+        // Without this, 5€50 would be built as 550.
+        if is_after_gap and would_join(spelling.letters, letters) { spelling.letters.push(' ') }
         spelling.letters.extend(letters)
-      } else if not spelling.left_out.has(character) {
-        spelling.left_out.push(character)
+        is_after_gap = false
+      } else {
+        if not spelling.left_out.has(character) { spelling.left_out.push(character) }
+        if not is_stray_accent(character) { is_after_gap = true }
       }
     }
 
@@ -25,6 +32,13 @@ pub fn spell(typed: Str) -> Spelling {
 
   spelling
 }
+
+fn would_join(before: [Char], after: [Char]) -> Bool {
+  [before.last(), after.first()].all(letter => letter is some('A'..='Z' | '0'..='9'))
+}
+
+// An invisible character can come between an accent and its letter.
+fn is_stray_accent(character: Str) -> Bool { plain_capitals(character).is_empty() }
 
 // Returns none if no tubing says the same.
 fn letters_for(character: Str) -> List<Char>? {

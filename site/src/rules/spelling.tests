@@ -16,11 +16,12 @@ test built_and_named {
   "да, да"                          => (",", "д а")
   "が"                              => ("", "が")
   "a ≠ b"                           => ("A B", "≠")
-  "na¨ive"                          => ("NAIVE", "¨")
+  "na¨ive"                          => ("NA IVE", "¨")
   "hi 🇳🇿 👩‍👩‍👧 👋🏽"                     => ("HI", "🇳🇿 👩‍👩‍👧 👋🏽")
   "a \u{301}b"                      => ("A B", "\u{301}")
   "cafe\u{301}\u{a0}au\u{2028}lait" => ("CAFE AU LAIT", "")
   "soft\u{ad}ly"                    => ("SOFTLY", "")
+  "cafe\u{ad}\u{301}s"              => ("CAFES", "\u{301}")
   "ﬁne Ｈ𝐢 ２"                      => ("FINE HI 2", "")
   "æœþðđłø “–—” ‘♡"                 => (`AEOETHDDLO "--" '♥`, "")
 }
@@ -65,7 +66,10 @@ test "no character vanishes from between two digits, unless it's an accent or is
     character = Char.of(code) else continue
     is_joined = spell("1{character}2").letters == ['1', '2', ' ']
     if is_joined {
-      expect unicode.mark_category(character) is not none or unicode.is_default_ignorable(character)
+      // Two Japanese accents have half-width forms, which Unicode files as letters.
+      is_accent =
+        unicode.nfkd("{character}").chars.all(part => unicode.mark_category(part) is not none)
+      expect is_accent or unicode.is_default_ignorable(character)
     }
   }
 }
