@@ -131,6 +131,32 @@ test "a recipient of three spaces is nobody, and someone takes her coat" {
   expect announced(tab) == ["She has arrived in Lisbon. Someone is there to take her coat."]
 }
 
+const landing = "Dear Grandma, we are all well and we miss you very much. We land at Lisbon at 11"
+
+test "a cut message is printed with word of the cut, which its posters have too" {
+  set_time_limit(120s)
+  form = open_tab("/?message=")
+  form.paste("Your message", "{landing}:45. Bring a coat")
+  (link, poster) = (copy_link(form), saved_poster(form))
+  form.click("Hurry, calmly")
+  hurried = saved_poster(form)
+  form.close()
+
+  tab = on_phone(link)
+  expect not tab.screen().contains("travel")
+  before = top_of_controls(tab)
+  skip_to_end(tab)
+  expect printed(tab) == [landing.upper_ascii(), "The rest did not travel."]
+  expect tab.screen().contains("travel") and top_of_controls(tab) == before
+  tab.click("Start again")
+  expect printed(tab) == [] and not tab.screen().contains("travel")
+
+  expect saved_poster(tab) == poster
+  for file in [poster, hurried] {
+    expect file.contains(">15 letters required. 80 supplied. The rest did not travel.<")
+  }
+}
+
 fn longest_card() -> Text {
   ws = "W".repeat(30)
   "/?view=card&from=asia&to=africa&sender={ws}&recipient={ws}&message={ws}{ws}{ws}"
