@@ -157,6 +157,35 @@ test "a cut message is printed with word of the cut, which its posters have too"
   }
 }
 
+// What may be typed after a row of As, and how that reads if all of it is built.
+table Ending    | typed: Str | whole: Str {
+  nothing       | ""         | ""
+  space         | " "        | ""
+  kiss          | "😘"       | ""
+  letter        | "b"        | "B"
+  two_letters   | "ß"        | "SS"
+  word          | " b"       | " B"
+  kiss_and_word | "😘B"      | " B"
+}
+
+test "wherever a message meets the allowance, its reader gets all of it or is told otherwise" {
+  set_time_limit(120s)
+  tab = open_blank_tab()
+  tab.set_reduced_motion(true)
+  start = "A".repeat(each(79, 80))
+  for ending in Ending.all {
+    tab.visit("/?view=card&message={start}{ending.typed}")
+    (whole, lines, poster) = (start + ending.whole, printed(tab), saved_poster(tab))
+    if whole.size <= 80 {
+      expect lines == [whole] and not tab.screen().contains("travel")
+      expect poster.contains(" {whole.size} supplied. You are expected.<")
+    } else {
+      expect lines == [whole[..80].trim(), "The rest did not travel."]
+      expect poster.contains(" {lines[0].size} supplied. The rest did not travel.<")
+    }
+  }
+}
+
 fn longest_card() -> Text {
   ws = "W".repeat(30)
   "/?view=card&from=asia&to=africa&sender={ws}&recipient={ws}&message={ws}{ws}{ws}"
