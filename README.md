@@ -32,10 +32,12 @@ end's continent turns the crossing round.
   multiple of 6 s that holds all that. Pause and the slider make no difference to a poster.
 - **Copy link** copies the address of the delivered card, which has `view=card`. The message and the
   names are always kept in the address, so the page's host and your browser's history can see them.
-  A line or page break in a link's message becomes one space. If the browser won't copy, the card
-  shows the link.
+  The link holds all that was typed, even what's left out or is past the allowance. A line or page
+  break in a link's message becomes one space. If the browser won't copy, the card shows the link.
 - **The delivered card** has the dedication in place of the form, and prints the message once she has
-  arrived or dangles. **Reply** opens an empty form with the continents and the names exchanged.
+  arrived or dangles. If the allowance cut the message, "The rest did not travel." is printed under
+  it, and takes the place of "You are expected." on the poster. The card has no other apologies.
+- **Reply** opens an empty form with the continents and the names exchanged.
 - **Follow her** zooms in and glides after her, until you zoom or pan by hand. It starts on in a
   delivered card whose letters would be under 24 px tall, but never with reduced motion.
 - If your device asks for reduced motion when the card opens, it shows how each journey ends until
@@ -129,6 +131,12 @@ A *hold* is a place where she puts a hand, and a letter's *link* is the plain ba
 **Leaving something out never joins two letters or digits.**
 - *Only tested:* No Unicode character vanishes from between two digits, unless it's an accent or is
   invisible. On sampled typing, a space is built just where one is called for.
+
+**A cut message never passes for a whole one.**
+- *Proved:* A message is marked as cut exactly when the allowance has dropped one of its letters.
+- *Only tested:* The delivered card and both posters say so just when it's marked, and the card does
+  only while the message is printed. Text that the full message box refused never reaches the link,
+  so unless the allowance cut the message too, only its sender is told of that.
 
 **Her journey belongs to the bars on the page.**
 - *Proved:* The bars are always those for the present crossing and message, and she's always on

@@ -86,13 +86,14 @@ h1, h2, p { margin: 0; }
 
 .announcements { display: flex; flex-wrap: wrap; gap: 0 1em; font-size: 1rem; font-weight: 700; }
 .announcements p { overflow-wrap: anywhere; }
-.apology { color: #b8160e; }
+.apology, .cut-notice { color: #b8160e; }
 
 /* The delivered card */
 
 .safety-card.delivered { max-width: max(1040px, (100dvh - 270px) * 2.2); }
 .dedication { font-size: clamp(1.2rem, 4vw, 1.75rem); font-weight: 800; line-height: 1.15; }
 .print { font-size: clamp(0.95rem, 2vw, 1.3rem); font-weight: 800; line-height: 1.25; }
+.cut-notice { font-style: italic; font-weight: 700; }
 .dedication, .reserved { overflow-wrap: anywhere; }
 
 /* An unseen copy of the last words lies under the present ones. */

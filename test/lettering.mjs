@@ -1,5 +1,5 @@
 #!/usr/bin/env node
-// Saves posters with awkward names, and measures their lettering as Chromium draws it.
+// Saves posters with awkward names or a cut message, and measures their lettering as Chromium draws it.
 import assert from "node:assert/strict";
 import { withTab } from "./support/chromium.mjs";
 import { openPoster } from "./support/saving.mjs";
@@ -34,6 +34,8 @@ function measure() {
     continents: box(find("[data-name=continents]")),
     arrow: box(find("[data-name=arrow]")),
     chart: box(find("[data-name=border]")),
+    verdict: find("[data-name=footer] text").textContent,
+    footer: box(find("[data-name=footer]")),
   };
 }
 
@@ -48,5 +50,12 @@ await withTab(process.env.SITE, async (tab) => {
     assert.ok(banner.bottom < dedication.top, "it touches the banner");
     assert.ok(dedication.bottom < Math.min(arrow.top, continents.top), "it touches the continents");
     assert.ok(Math.abs(continents.left + continents.right - 1200) < 4, "they aren't centred");
+  }
+
+  for (const isHurried of [false, true]) {
+    await openPoster(tab, { message: ".".repeat(81) }, { isHurried });
+    const { verdict, footer, chart } = await tab.run(measure);
+    assert.equal(verdict, "15 letters required. 80 supplied. The rest did not travel.");
+    assert.ok(chart.left < footer.left && footer.right < chart.right, "the footer is too wide");
   }
 });

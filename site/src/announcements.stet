@@ -43,7 +43,7 @@ pub fn apologies(typed: Str, reading: Reading) -> List<Text> {
     lines.push("We regret that no tubing is carried for: {reading.left_out.join(" ")}")
   }
 
-  if reading.is_cut_short {
+  if reading.message.is_cut_short {
     lines.push("Your allowance is {longest} letters. The rest will not travel.")
   } else if fills_field(typed) {
     lines.push("The message box is full. Any more will not travel.")

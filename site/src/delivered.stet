@@ -3,6 +3,7 @@
 import ./announcements
 import ./card
 import ./rules/journey { Stage }
+import ./rules/message { cut_notice }
 
 pub view Dedication() {
   live ending: Stage = if card.missing == 0 { :arrived } else { :dangling }
@@ -18,9 +19,16 @@ fn announcement(stage: Stage) -> Text {
 }
 
 pub view Print() {
-  live words = card.reading.message.text()
+  <div class="print">
+    <PrintedLine words={card.reading.message.text()}/>
+    if card.reading.message.is_cut_short {
+      <div class="cut-notice"><PrintedLine words={cut_notice}/></div>
+    }
+  </div>
+}
 
-  <div class="print reserved" data-room={@words}>
-    if card.stage is :arrived | :dangling { <p>{@words}</p> }
+view PrintedLine(words: Str) {
+  <div class="reserved" data-room={words}>
+    if card.stage is :arrived | :dangling { <p>{words}</p> }
   </div>
 }

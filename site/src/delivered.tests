@@ -194,7 +194,7 @@ fn longest_card() -> Text {
 test "the longest card fits a phone without scrolling" {
   tab = on_phone(longest_card())
   expect tab.is_visible("For {"W".repeat(24)}, from {"W".repeat(24)}")
-  for box in tab.bounding_boxes(css(".dedication, .main-panel, .controls > *")) {
+  for box in tab.bounding_boxes(css(".dedication, .main-panel, .print, .controls > *")) {
     expect 0.0 <= box.y and box.y + box.height <= 800.0
   }
 
@@ -212,11 +212,13 @@ test "the ending is printed under the chart, and doesn't shift the controls" {
   tab.resize(each(390, 1280), 800)
   before = top_of_controls(tab)
   skip_to_end(tab)
-  expect printed(tab) == ["W".repeat(80)] and top_of_controls(tab) == before
+  expect printed(tab) == ["W".repeat(80), "The rest did not travel."]
+  expect top_of_controls(tab) == before
 
-  (chart, print) = (tab.bounding_box(css(".main-panel")), tab.bounding_box(css(".print p")))
-  expect chart.y + chart.height <= print.y
-  expect print.y + print.height <= tab.bounding_box(css(".controls")).y
+  chart = tab.bounding_box(css(".main-panel"))
+  [print, notice] = tab.bounding_boxes(css(".print p")) else panic("both are printed")
+  expect chart.y + chart.height <= print.y and print.y + print.height <= notice.y
+  expect notice.y + notice.height <= tab.bounding_box(css(".controls")).y
   expect not tab.overflows_horizontally(css("html, main, .announcements, .print"))
 }
 

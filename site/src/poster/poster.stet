@@ -7,7 +7,7 @@ import ../rules/chart { Chart }
 import ../rules/course { Course }
 import ../rules/crossing { Crossing }
 import ../rules/geometry { Area, point }
-import ../rules/message { Message }
+import ../rules/message { Message, cut_notice }
 import ../rules/names { Names }
 import ./lettering
 import ./reel
@@ -102,7 +102,9 @@ fn continents(crossing: Crossing) -> List<Sprite> {
 
 fn footer(crossing: Crossing, message: Message) -> Sprite {
   tally = "{crossing.letters_needed()} letters required. {message.letters.size} supplied."
-  verdict = if crossing.letters_missing(message.letters.size) == 0 {
+  verdict = if message.is_cut_short {
+    cut_notice
+  } else if crossing.letters_missing(message.letters.size) == 0 {
     "You are expected."
   } else {
     "Remain calm."

@@ -5,7 +5,11 @@ import ./spelling { Spelling, spell }
 // That's nearly twice what the widest ocean needs. Any more, and the letters would be too small.
 pub const longest = 80
 
-pub type Message { pub readonly letters: List<Char> }
+// What the reader of a cut message is told.
+pub const cut_notice = "The rest did not travel."
+
+// A message knows whether it was cut, so whatever prints its letters can say so.
+pub type Message { pub readonly letters: List<Char>, pub readonly is_cut_short: Bool }
   claim @letters.size <= longest
   claim every letter in @letters { letter == ' ' or has_tubing(letter) }
   // A space is always between two letters, so nobody can cross an ocean on the space bar.
@@ -19,7 +23,7 @@ spec fn is_well_spaced(letters: [Char]) -> Bool {
 
 pub spec fn without_spaces(letters: [Char]) -> [Char] { letters.filter(letter => letter != ' ') }
 
-pub data Reading { message: Message, left_out: List<Text>, is_cut_short: Bool }
+pub data Reading { message: Message, left_out: List<Text> }
 
 pub fn read_typing(typed: Str) -> Reading { within_allowance(spell(typed)) }
 
@@ -28,8 +32,8 @@ fn within_allowance(spelling: Spelling) -> Reading {
   spec asked = without_spaces(spelling.letters)
   spec built = without_spaces(result.message.letters)
   claim built.size <= asked.size and built == asked[..built.size]
-  claim result.is_cut_short == (built.size < asked.size)
-  claim if result.is_cut_short { result.message.letters.size >= 79 }
+  claim result.message.is_cut_short == (built.size < asked.size)
+  claim if result.message.is_cut_short { result.message.letters.size >= 79 }
   claim result.left_out == spelling.left_out
 
   left_out = spelling.left_out
@@ -41,7 +45,7 @@ fn within_allowance(spelling: Spelling) -> Reading {
     if letter == ' ' {
       is_new_word = not letters.is_empty()
     } else if letters.size + (if is_new_word { 2 } else { 1 }) > longest {
-      return Reading { message: Message { letters }, left_out, is_cut_short: true }
+      return Reading { message: Message { letters, is_cut_short: true }, left_out }
     } else {
       if is_new_word { letters.push(' ') }
       letters.push(letter)
@@ -49,7 +53,7 @@ fn within_allowance(spelling: Spelling) -> Reading {
     }
   }
 
-  Reading { message: Message { letters }, left_out, is_cut_short: false }
+  Reading { message: Message { letters, is_cut_short: false }, left_out }
 }
 
 pub fn Message.new(typed: Str) -> Message { read_typing(typed).message }

@@ -9,8 +9,8 @@ test "what can't be built is named once, and doubles no space" {
 }
 
 test "a message is cut at 80 letters, and never after a space" {
-  expect not read_typing("a".repeat(80) + "  ").is_cut_short
-  expect read_typing("a".repeat(81)).is_cut_short
+  expect not Message("a".repeat(80) + "  ").is_cut_short
+  expect Message("a".repeat(81)).is_cut_short
   expect Message("a".repeat(81)).letters.size == 80
   expect Message("a".repeat(79) + " b").letters.size == 79
 }
@@ -18,5 +18,5 @@ test "a message is cut at 80 letters, and never after a space" {
 test "any typing gives letters that can be built, and that read back the same" (typed: Text) {
   message = Message(typed)
   expect message.letters.all(letter => letter == ' ' or has_tubing(letter))
-  expect Message(message.text()) == message
+  expect Message(message.text()) == Message { ..message, is_cut_short: false }
 }
