@@ -186,7 +186,7 @@ test "wherever a message meets the allowance, its reader gets all of it or is to
   }
 }
 
-fn longest_card() -> Text {
+pub fn longest_card() -> Text {
   ws = "W".repeat(30)
   "/?view=card&from=asia&to=africa&sender={ws}&recipient={ws}&message={ws}{ws}{ws}"
 }

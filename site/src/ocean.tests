@@ -1,7 +1,7 @@
 import test_tabs { becomes_true, css, open_blank_tab, open_tab, wait, BoundingBox, BrowserTab }
 import ./art/map { zoom_corner }
 import ./art/tracing { numbers }
-import ./delivered { announced, birthday, on_phone, printed, skip_to_end }
+import ./delivered { announced, birthday, longest_card, on_phone, printed, skip_to_end }
 import ./rules/geometry { point }
 
 with test_tabs
@@ -221,5 +221,81 @@ test "zooming or panning by hand stops following, and leaves the chart zoomed" {
     expect gesture == :double_click or letter_pixels(tab) > 20.0
     tab.click("Follow her")
     expect_followed(tab)
+  }
+}
+
+fn in_window(address: Str, width: Int, height: Int) -> BrowserTab {
+  tab = open_blank_tab()
+  tab.add_touch_screen()
+  tab.resize(width, height)
+  tab.set_frame_rate(4)
+  tab.visit(address)
+  tab
+}
+
+// Those of these that don't show whole in a window of this size, if the page isn't scrolled.
+fn out_of_window(tab: BrowserTab, width: Int, height: Int, targets: List<Text>) -> List<Text> {
+  window = BoundingBox {
+    x: 0,
+    y: tab.bounding_box(css("html")).y,
+    width: F64(width),
+    height: F64(height),
+  }
+
+  targets.filter(
+    target => not tab.bounding_boxes(target).all(box => is_within(box, window))
+      or tab.count(target) == 0
+  )
+}
+
+test "on a sideways phone, a birthday card's reader sees her from gate to gate" {
+  set_time_limit(5m)
+  (width, height) = each((844, 390), (667, 375), (932, 430))
+  tab = in_window(birthday, width, height)
+  parts: List<Text> = [css(".dedication"), css(chart_frame), "Follow her", "Reply"]
+  expect out_of_window(tab, width, height, parts) == []
+
+  tab.tap("Hurry, calmly")
+  while printed(tab).is_empty() {
+    expect_followed(tab)
+    wait(1s)
+  }
+
+  expect_followed(tab)
+  expect out_of_window(tab, width, height, parts + [css(".print p")]) == []
+  expect tab.bounding_box(css("html")).y == 0.0
+}
+
+test "she's found again after a swipe, and is still followed when the phone is turned" {
+  set_time_limit(120s)
+  tab = in_window(birthday, 844, 390)
+  wait(6s)
+  tab.finger_down(css(chart_frame), 100, 150)
+  tab.finger_move(css(chart_frame), 100, 40)
+  tab.finger_up()
+  wait(1s)
+  expect not follows(tab)
+  tab.tap("Follow her")
+  tab.tap("Pause")
+
+  rung = tab.value("Rungs crossed")
+  for (width, height) in [(844, 390), (390, 844), (844, 390)] {
+    tab.resize(width, height)
+    expect_followed(tab)
+    expect out_of_window(tab, width, height, [css(chart_frame), "Follow her"]) == []
+    expect tab.value("Rungs crossed") == rung and rung != "0"
+  }
+}
+
+test "the longest card's chart shows on a small sideways phone, and in a low window" {
+  set_time_limit(120s)
+  tab = in_window(longest_card(), 667, 375)
+  expect out_of_window(tab, 667, 375, [css(".main-panel"), "Follow her", "Reply"]) == []
+  expect not tab.overflows_horizontally(css("html, main"))
+
+  tab.resize(1024, 700)
+  for card in [longest_card(), "{birthday}"] {
+    tab.visit(card)
+    expect out_of_window(tab, 1024, 700, [css(".main-panel")]) == []
   }
 }
