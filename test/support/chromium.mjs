@@ -87,6 +87,22 @@ async function openTab({ send, heard }, origin, downloadPath) {
       await send("Emulation.setDeviceMetricsOverride", screen, sessionId);
     },
 
+    // A phone's buttons are larger, and its scroll bars take no room.
+    async useTouch() {
+      await send("Emulation.setTouchEmulationEnabled", { enabled: true }, sessionId);
+      await send("Emulation.setScrollbarsHidden", { hidden: true }, sessionId);
+    },
+
+    async swipeUp(x, y, distance) {
+      const touch = (type, ...touchPoints) =>
+        send("Input.dispatchTouchEvent", { type, touchPoints }, sessionId);
+      await touch("touchStart", { x, y });
+      for (let moved = 10; moved <= distance; moved += 10) {
+        await touch("touchMove", { x, y: y - moved });
+      }
+      await touch("touchEnd");
+    },
+
     async pressTab() {
       for (const type of ["rawKeyDown", "keyUp"]) {
         const event = { type, key: "Tab", windowsVirtualKeyCode: 9 };
