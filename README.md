@@ -87,6 +87,10 @@ end's continent turns the crossing round.
   be a little squeezed or stretched by that.
 - Followed letters are 44 px tall, or more on a large chart. On a chart that's under 250 px wide
   they're below 40 px, since keeping all of her in view comes first.
+- In a window that's wider than it's tall, and is at most 1040 px wide or under 700 px tall, a
+  delivered card has its chart and print on the left. They stay there while the rest scrolls beside
+  them. Swiping the chart pans it, and swiping anywhere else scrolls.
+- On a delivered card, names that are too long for their room scroll inside it.
 - The delivered chart is the sender's, so it keeps the buoys and the sign for the missing letters.
 - A delivered card saves the ordinary poster even while she's hurried, since nothing that its reader
   does may change the card, and that includes its poster. A link doesn't carry the sender's hurry.
@@ -212,6 +216,12 @@ A *hold* is a place where she puts a hand, and a letter's *link* is the plain ba
   greeter when she arrives. The view stops at the chart's edges, and on sampled messages has no
   other jolts. In Chromium, she's in view with letters of 40 px or more through hurrying, the
   slider, Start again, edits and resizing. Following doesn't change the poster.
+
+**A delivered card's reader can see her, whichever way the phone is held.**
+- *Only tested:* With a 16 px font, in windows that are wider than they're tall, from 667 by 375
+  up, all of the chart shows without scrolling. Up to 932 by 430, so do the print, Follow her and
+  Reply, and a finger can scroll to the rest. That's tried at over 100 sizes, with the longest names
+  and message. Turning the phone keeps her place, and she's still followed.
 
 **Checked at run time,** wherever the compiler hasn't proved them: the two continents differ and
 have a sea lane, a line has two points, and each index and sum is in range. A failure panics.

@@ -96,6 +96,17 @@ h1, h2, p { margin: 0; }
 .cut-notice { font-style: italic; font-weight: 700; }
 .dedication, .reserved { overflow-wrap: anywhere; }
 
+/* Names can be any width, so they scroll sooner than push the chart out of the window. The padding
+   is for accents. */
+.greeting {
+  display: grid;
+  gap: inherit;
+  max-height: 8.5rem;
+  margin-top: -6px;
+  padding-top: 6px;
+  overflow-y: auto;
+}
+
 /* An unseen copy of the last words lies under the present ones. */
 .reserved { display: grid; }
 .reserved::before { content: attr(data-room); visibility: hidden; }
@@ -104,6 +115,7 @@ h1, h2, p { margin: 0; }
 /* The pictures */
 
 .panels { display: grid; grid-template-columns: minmax(0, 3.2fr) minmax(0, 1fr); gap: 10px; }
+.chart-and-print { display: contents; }
 .panels .print { grid-area: 2 / 1 / auto / -1; }
 .main-panel, .insets li { overflow: hidden; border: var(--rule); border-radius: 12px; background: white; }
 
@@ -174,6 +186,7 @@ h1, h2, p { margin: 0; }
   .form .name + .name { grid-column: 3; }
   .form .message { grid-column: 1 / -1; }
   .form .message input { font-size: 1.3rem; letter-spacing: 0.04em; }
+  .greeting { max-height: 12rem; }
   .panels { grid-template-columns: minmax(0, 1fr); }
   .insets { grid-template-columns: repeat(3, 1fr); gap: 6px; }
 
@@ -194,6 +207,7 @@ h1, h2, p { margin: 0; }
 }
 
 @media (max-width: 520px) {
+  .safety-card.delivered { gap: 6px; }
   .safety-card > header { font-size: 0.8rem; }
   .form { gap: 6px; }
   .form select { padding-inline: 6px 24px; font-weight: 400; }
@@ -202,4 +216,59 @@ h1, h2, p { margin: 0; }
   .controls [aria-pressed] { flex: auto; padding-inline: 4px; }
   .controls input { flex-basis: 90%; }
   .controls input ~ button { flex: 1 1 40%; }
+}
+
+/* Where a delivered chart wouldn't fit under the words, it stays in view beside them. */
+@media (orientation: landscape) and ((width <= 1040px) or (height < 700px)) {
+  body:has(.delivered) { padding: 6px; }
+
+  .safety-card.delivered {
+    /* This leaves room below for the zoom buttons and the longest print. */
+    --chart-width: calc((100dvh - 72px - 5rem) * 5 / 3);
+    grid-template-columns: minmax(0, var(--chart-width)) minmax(clamp(270px, 33%, 400px), 1fr);
+    grid-template-rows: auto auto auto 1fr;
+    gap: 6px 10px;
+    max-width: calc(var(--chart-width) + 30rem);
+    padding: 0 8px 8px;
+    overflow: clip;
+  }
+
+  .delivered > header { margin-inline: 0 -8px; padding: 6px 12px; border-bottom-left-radius: 12px; }
+  .delivered h1 { font-size: clamp(1rem, 2.2vw, 1.6rem); }
+  .delivered .greeting { max-height: max(4rem, 100dvh - 200px); }
+  .delivered .dedication { font-size: clamp(1rem, 5dvh, 1.75rem); }
+  .delivered .announcements { min-height: 0; line-height: 1.3; }
+  .delivered .print { grid-area: auto; font-size: clamp(0.85rem, 2.8dvh, 1.3rem); }
+  .delivered .panels { display: contents; }
+
+  /* The insets share a row if it's 340 px wide, and otherwise have one each. */
+  .delivered .insets {
+    order: 1;
+    grid-template-columns: repeat(auto-fit, minmax(clamp(30%, (340px - 100%) * 999, 100%), 1fr));
+    gap: 6px;
+    align-content: start;
+  }
+
+  .delivered .chart-and-print {
+    position: sticky;
+    top: 6px;
+    display: grid;
+    grid-area: 1 / 1 / -1;
+    gap: 4px;
+    align-self: start;
+    padding-top: 6px;
+  }
+
+  .delivered .main-panel .zoomable .zoomable-buttons {
+    position: static;
+    justify-content: end;
+    padding: 4px;
+    border-top: 2px solid var(--navy);
+  }
+
+  /* The controls take three rows at most, which the greeting leaves room for. */
+  .delivered .controls { gap: 4px; }
+  .delivered .controls button:not(.icon) { flex: auto; min-width: 0; padding: 0 6px; font-size: 0.9rem; }
+  .delivered .controls input { flex-basis: 35%; }
+  .delivered .controls input ~ button svg { display: none; }
 }

@@ -6,13 +6,13 @@ import { withTab } from "./support/chromium.mjs";
 
 const named = (name) => ({ sender: name, recipient: name, message: "W".repeat(81) });
 const cards = {
-  "no names or message": { message: "" },
+  "no names": { message: "i" },
   "a birthday": {
     from: "europe", to: "oceania", sender: "Ana", recipient: "Grandma",
     message: "Happy birthday Grandma, I miss you so much",
   },
   "all Ws": named("W".repeat(24)),
-  "the widest characters": named("⸻﷽".repeat(12)),
+  "the widest characters": { ...named("⸻﷽".repeat(12)), isStretched: true },
 };
 
 // These include both sides of each size at which the layout changes.
@@ -47,7 +47,18 @@ async function partsShowing() {
 const overflowsSideways = () =>
   [...document.querySelectorAll("html, main")].some((each) => each.scrollWidth > each.clientWidth);
 
-const open = (tab, card) => tab.visit(`/?${new URLSearchParams({ view: "card", ...card })}`);
+// Some fonts draw a character as wide as ten letters, and this machine may have none of those.
+function stretchNames() {
+  for (const words of document.querySelectorAll(".dedication, .announcements")) {
+    words.style.letterSpacing = "8em";
+  }
+}
+
+async function open(tab, { isStretched, ...card }) {
+  await tab.visit(`/?${new URLSearchParams({ view: "card", ...card })}`);
+  await tab.run(partsShowing);
+  if (isStretched) await tab.run(stretchNames);
+}
 
 async function faultsInEveryWindow(tab) {
   const faults = [];
@@ -72,6 +83,12 @@ await withTab(process.env.SITE, async (tab) => {
   assert.deepEqual(await faultsInEveryWindow(tab), [], "with a mouse");
   await tab.useTouch();
   assert.deepEqual(await faultsInEveryWindow(tab), [], "with a touch screen");
+
+  await tab.resize(390, 800);
+  await open(tab, cards["all Ws"]);
+  assert.ok((await tab.run(partsShowing)).includes("Reply"), "an upright phone hides Reply");
+  await open(tab, cards["the widest characters"]);
+  assert.ok((await tab.run(partsShowing)).includes("the chart"), "an upright phone hides her");
 
   for (const [width, height] of [[667, 375], [932, 430]]) {
     await tab.resize(width, height);

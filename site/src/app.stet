@@ -32,8 +32,10 @@ view Page() {
       </div>
     }
     <div class="panels">
-      <div class="main-panel"><Ocean/></div>
-      if card.is_delivered { <Print/> }
+      <div class="chart-and-print">
+        <div class="main-panel"><Ocean/></div>
+        if card.is_delivered { <Print/> }
+      </div>
       <Insets/>
     </div>
     <Controls/>

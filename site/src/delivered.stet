@@ -8,9 +8,11 @@ import ./rules/message { cut_notice }
 pub view Dedication() {
   live ending: Stage = if card.missing == 0 { :arrived } else { :dangling }
 
-  <h2 class="dedication">{card.names.dedication()}</h2>
-  <div class="announcements reserved" role="status" data-room={announcement(@ending)}>
-    <p>{announcement(card.stage)}</p>
+  <div class="greeting">
+    <h2 class="dedication">{card.names.dedication()}</h2>
+    <div class="announcements reserved" role="status" data-room={announcement(@ending)}>
+      <p>{announcement(card.stage)}</p>
+    </div>
   </div>
 }
 

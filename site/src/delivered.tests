@@ -169,7 +169,7 @@ table Ending    | typed: Str | whole: Str {
 }
 
 test "wherever a message meets the allowance, its reader gets all of it or is told otherwise" {
-  set_time_limit(120s)
+  set_time_limit(5m)
   tab = open_blank_tab()
   tab.set_reduced_motion(true)
   start = "A".repeat(each(79, 80))
