@@ -87,6 +87,11 @@ async function openTab({ send, heard }, origin, downloadPath) {
       await send("Emulation.setDeviceMetricsOverride", screen, sessionId);
     },
 
+    // This is the default that a person sets in the browser, which isn't the same as zooming.
+    async setFontSize(standard) {
+      await send("Page.setFontSizes", { fontSizes: { standard } }, sessionId);
+    },
+
     // A phone's buttons are larger, and its scroll bars take no room.
     async useTouch() {
       await send("Emulation.setTouchEmulationEnabled", { enabled: true }, sessionId);
@@ -101,6 +106,11 @@ async function openTab({ send, heard }, origin, downloadPath) {
         await touch("touchMove", { x, y: y - moved });
       }
       await touch("touchEnd");
+    },
+
+    // This puts in each letter as an input method does, with no key press.
+    async insertLetters(words) {
+      for (const text of words) await send("Input.insertText", { text }, sessionId);
     },
 
     async pressTab() {

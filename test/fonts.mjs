@@ -1,0 +1,50 @@
+#!/usr/bin/env node
+// Checks that the message box can be read and typed in when the browser's default font is large.
+import assert from "node:assert/strict";
+import { withTab } from "./support/chromium.mjs";
+
+async function nextDraw() {
+  do await new Promise(requestAnimationFrame);
+  while (!document.querySelector("#message"));
+}
+
+// What's wrong with the way that the box and its label show.
+function faults() {
+  const box = document.querySelector("#message");
+  const words = new Range();
+  words.selectNode(box.labels[0].firstChild);
+  const label = words.getBoundingClientRect(), field = box.getBoundingClientRect();
+  const card = document.querySelector("main").getBoundingClientRect();
+  const isTooWide = (element) => element.scrollWidth > element.clientWidth;
+  const checks = {
+    "the label is cut off": label.left < card.left || label.right > card.right,
+    "the box is cut off": field.left < card.left || field.right > card.right,
+    "the message is cut off": isTooWide(box) || box.scrollHeight > box.clientHeight,
+    "the page is too wide": [...document.querySelectorAll("html, main")].some(isTooWide),
+  };
+  return Object.keys(checks).filter((name) => checks[name]);
+}
+
+async function openForm(tab, message) {
+  await tab.visit(`/?${new URLSearchParams({ message })}`);
+  await tab.run(nextDraw);
+}
+
+await withTab(process.env.SITE, async (tab) => {
+  await tab.reduceMotion();
+  for (const size of [24, 20]) {
+    await tab.setFontSize(size);
+    for (const [width, height] of [[1366, 650], [1100, 700], [1280, 720], [1536, 730], [390, 800]]) {
+      const where = `with a ${size} px font at ${width} by ${height}`;
+      await tab.resize(width, height);
+      await openForm(tab, "");
+      await tab.insertLetters("hello");
+      await tab.run(nextDraw);
+      const bars = await tab.run(() => document.querySelector("#ocean").ariaLabel);
+      assert.equal(bars, "Monkey bars that read: HELLO", where);
+
+      await openForm(tab, "see you in june");
+      assert.deepEqual(await tab.run(faults), [], where);
+    }
+  }
+});
