@@ -47,4 +47,21 @@ await withTab(process.env.SITE, async (tab) => {
       assert.deepEqual(await tab.run(faults), [], where);
     }
   }
+
+  // The window's height limits the card's width, so a low one is the harder.
+  const widths = [390, 430, 520, 521, 720, 1040, 1041, 1100, 1200, 1300, 1400, 1500, 1700, 2560];
+  const found = [];
+  await openForm(tab, "see you in june");
+  for (let size = 16; size <= 24; size++) {
+    await tab.setFontSize(size);
+    for (const width of widths) {
+      for (const height of [375, 760, 830, 900, 1400]) {
+        await tab.resize(width, height);
+        await tab.run(nextDraw);
+        const where = `${size} px font, ${width} by ${height}`;
+        found.push(...(await tab.run(faults)).map((fault) => `${where}: ${fault}`));
+      }
+    }
+  }
+  assert.deepEqual(found, []);
 });
