@@ -223,6 +223,10 @@ A *hold* is a place where she puts a hand, and a letter's *link* is the plain ba
   Reply, and a finger can scroll to the rest. That's tried at over 100 sizes, with the longest names
   and message. Turning the phone keeps her place, and she's still followed.
 
+**The writer can see what they type.**
+- *Only tested:* With a default font from 16 to 24 px, in sampled windows from 390 px wide, the
+  message box shows its label and "see you in june" whole, and the page doesn't scroll sideways.
+
 **Checked at run time,** wherever the compiler hasn't proved them: the two continents differ and
 have a sea lane, a line has two points, and each index and sum is in range. A failure panics.
 

@@ -55,14 +55,14 @@ h1, h2, p { margin: 0; }
 
 /* The form */
 
-.form {
-  display: grid;
-  grid-template-columns: 10.5rem auto 10.5rem 8rem 8rem 1fr;
-  gap: 8px;
-  align-items: end;
-}
+/* The fields grow with the browser's font, and the message takes a row of its own when they leave
+   it too little. */
+.form { display: flex; flex-wrap: wrap; gap: 8px; align-items: end; }
+.form .name { flex-basis: 8rem; }
+.form .message { flex: 1 1 15rem; }
 
 .form label {
+  flex: 0 0 10.5rem;
   gap: 2px;
   min-width: 0;
   font-size: 0.72rem;
@@ -181,7 +181,7 @@ h1, h2, p { margin: 0; }
   body { padding: 6px; }
   .safety-card { padding-inline: 8px; }
   .safety-card > header { margin-inline: -8px; padding-inline: 12px; }
-  .form { grid-template-columns: 1fr auto 1fr; }
+  .form { display: grid; grid-template-columns: 1fr auto 1fr; }
   .announcements { min-height: 3em; align-content: center; font-size: 0.85rem; }
   .form .name + .name { grid-column: 3; }
   .form .message { grid-column: 1 / -1; }
