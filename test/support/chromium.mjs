@@ -113,6 +113,21 @@ async function openTab({ send, heard }, origin, downloadPath) {
       for (const text of words) await send("Input.insertText", { text }, sessionId);
     },
 
+    // `clickCount` is 2 for the second click of a double click.
+    async click(x, y, clickCount = 1) {
+      await send("Input.dispatchMouseEvent", { type: "mouseMoved", x, y }, sessionId);
+      for (const type of ["mousePressed", "mouseReleased"]) {
+        await send("Input.dispatchMouseEvent", { type, x, y, button: "left", clickCount }, sessionId);
+      }
+    },
+
+    async pressKeys(words) {
+      for (const key of words) {
+        await send("Input.dispatchKeyEvent", { type: "keyDown", key, text: key }, sessionId);
+        await send("Input.dispatchKeyEvent", { type: "keyUp", key }, sessionId);
+      }
+    },
+
     async pressTab() {
       for (const type of ["rawKeyDown", "keyUp"]) {
         const event = { type, key: "Tab", windowsVirtualKeyCode: 9 };

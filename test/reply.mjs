@@ -1,0 +1,66 @@
+#!/usr/bin/env node
+// Double-clicks Reply in real time. The form opens between the two clicks, and so the second falls
+// on whatever has taken Reply's place.
+import assert from "node:assert/strict";
+import { readFileSync } from "node:fs";
+import { setTimeout as sleep } from "node:timers/promises";
+import { withTab } from "./support/chromium.mjs";
+
+const birthday = `/?${new URLSearchParams({
+  view: "card", from: "europe", to: "oceania", sender: "Ana", recipient: "Grandma",
+  message: "Happy birthday Grandma, I miss you so much",
+})}`;
+
+// Scrolls to a button, and gives a point that's this part of the way across it.
+async function pointOn(name, across = 0.5) {
+  const find = () =>
+    [...document.querySelectorAll("button")].find((each) => each.textContent === name);
+  do await new Promise(requestAnimationFrame);
+  while (!find());
+  find().scrollIntoView({ block: "nearest" });
+  const { x, y, width, height } = find().getBoundingClientRect();
+  return [x + width * across, y + height / 2];
+}
+
+async function readForm() {
+  await new Promise((done) => requestAnimationFrame(() => requestAnimationFrame(done)));
+  const find = (selector) => document.querySelector(selector);
+  return {
+    focus: document.activeElement.id,
+    message: find("#message").value,
+    announcement: find(".announcements").textContent,
+    notices: find(".toasts")?.textContent ?? "",
+  };
+}
+
+async function dedicationAfterBack() {
+  history.back();
+  for (let frames = 0; frames < 300 && !document.querySelector(".dedication"); frames++) {
+    await new Promise(requestAnimationFrame);
+  }
+  return document.querySelector(".dedication")?.textContent;
+}
+
+await withTab(process.env.SITE, async (tab) => {
+  for (const width of [1280, 390]) {
+    for (const gap of [100, 250]) {
+      console.log(`${width} by 800, ${gap} ms apart`);
+      await tab.resize(width, 800);
+      await tab.visit(birthday);
+      const [x, y] = await tab.run(pointOn, "Reply");
+      await Promise.all([tab.click(x, y), sleep(gap).then(() => tab.click(x, y, 2))]);
+      await tab.pressKeys("thank you");
+      assert.deepEqual(await tab.run(readForm), {
+        focus: "message",
+        message: "thank you",
+        announcement: "Type 28 more letters to reach Måløy.",
+        notices: "",
+      });
+
+      const save = await tab.run(pointOn, "Save poster");
+      const [file] = await Promise.all([tab.nextDownload(), tab.click(...save)]);
+      assert.match(readFileSync(file, "utf8"), /Ocean: THANK YOU<.*>For Ana, from Grandma</s);
+      assert.equal(await tab.run(dedicationAfterBack), "For Grandma, from Ana");
+    }
+  }
+});
