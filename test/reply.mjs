@@ -41,6 +41,41 @@ async function dedicationAfterBack() {
   return document.querySelector(".dedication")?.textContent;
 }
 
+// All that a stray click could change.
+function readControls() {
+  const all = (selector) => [...document.querySelectorAll(selector)];
+  return {
+    address: location.href,
+    buttons: all("button").map((each) => [each.ariaLabel, each.ariaPressed]),
+    chartWidth: document.querySelector("#ocean").getBoundingClientRect().width,
+    selection: `${getSelection()}`,
+  };
+}
+
+// Wherever Reply is, and whatever takes its place, a second press changes nothing.
+async function expectDoubleIsSingle(tab, press) {
+  const afterPresses = async (across, gap) => {
+    await tab.visit(birthday);
+    const [x, y] = await tab.run(pointOn, "Reply", across);
+    await Promise.all([press(x, y, 1), sleep(gap)]);
+
+    // A hand drifts a little.
+    if (gap !== undefined) await press(x + 3, y - 3, 2);
+    await sleep(100);
+    return [await tab.run(readForm), await tab.run(readControls), await tab.run(dedicationAfterBack)];
+  };
+
+  for (const [width, height] of [[1280, 800], [390, 800], [667, 375], [844, 390], [1024, 700]]) {
+    await tab.resize(width, height);
+    const single = await afterPresses(0.5);
+    assert.equal(single[0].focus, "message");
+    for (const [across, gap] of [[0.1, 0], [0.5, 150], [0.9, 300]]) {
+      console.log(`${width} by ${height}, ${across} of the way across, ${gap} ms apart`);
+      assert.deepEqual(await afterPresses(across, gap), single);
+    }
+  }
+}
+
 await withTab(process.env.SITE, async (tab) => {
   for (const width of [1280, 390]) {
     for (const gap of [100, 250]) {
@@ -48,7 +83,8 @@ await withTab(process.env.SITE, async (tab) => {
       await tab.resize(width, 800);
       await tab.visit(birthday);
       const [x, y] = await tab.run(pointOn, "Reply");
-      await Promise.all([tab.click(x, y), sleep(gap).then(() => tab.click(x, y, 2))]);
+      await Promise.all([tab.click(x, y), sleep(gap)]);
+      await tab.click(x, y, 2);
       await tab.pressKeys("thank you");
       assert.deepEqual(await tab.run(readForm), {
         focus: "message",
@@ -63,4 +99,8 @@ await withTab(process.env.SITE, async (tab) => {
       assert.equal(await tab.run(dedicationAfterBack), "For Grandma, from Ana");
     }
   }
+
+  await expectDoubleIsSingle(tab, tab.click);
+  await tab.useTouch();
+  await expectDoubleIsSingle(tab, tab.tap);
 });

@@ -121,6 +121,11 @@ async function openTab({ send, heard }, origin, downloadPath) {
       }
     },
 
+    async tap(x, y) {
+      await send("Input.dispatchTouchEvent", { type: "touchStart", touchPoints: [{ x, y }] }, sessionId);
+      await send("Input.dispatchTouchEvent", { type: "touchEnd", touchPoints: [] }, sessionId);
+    },
+
     async pressKeys(words) {
       for (const key of words) {
         await send("Input.dispatchKeyEvent", { type: "keyDown", key, text: key }, sessionId);
