@@ -37,7 +37,9 @@ end's continent turns the crossing round.
 - **The delivered card** has the dedication in place of the form, and prints the message once she has
   arrived or dangles. If the allowance cut the message, "The rest did not travel." is printed under
   it, and takes the place of "You are expected." on the poster. The card has no other apologies.
-- **Reply** opens an empty form with the continents and the names exchanged.
+- **Reply** opens an empty form with the continents and the names exchanged. So that a double
+  click opens just that, the spot that was clicked takes no more clicks for half a second, or until
+  something is typed.
 - **Follow her** zooms in and glides after her, until you zoom or pan by hand. It starts on in a
   delivered card whose letters would be under 24 px tall, but never with reduced motion.
 - If your device asks for reduced motion when the card opens, it shows how each journey ends until
@@ -209,6 +211,10 @@ A *hold* is a place where she puts a hand, and a letter's *link* is the plain ba
   poster. It does so after the controls are used, and after a reply is written, reloaded and left.
   Forward has all of the reply, however fast it was typed. With 24 Ws for each name and 80 for the
   message, the card fits a phone of 390 by 800, and its ending doesn't shift the controls.
+
+**A double click on Reply opens one empty reply, with the keyboard in its message box.**
+- *Only tested:* In five windows, with a mouse and with a finger, two presses up to 0.3 s apart do
+  just what one does. A later click on the same spot works.
 
 **While she's followed, she's never out of view.**
 - *Only tested:* On sampled messages, and on tall stacks on all 42 crossings, all of her is in the

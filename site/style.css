@@ -174,6 +174,8 @@ h1, h2, p { margin: 0; }
 .controls .reply { min-width: 10rem; font-size: 1.15rem; }
 .controls [aria-pressed="true"] { background: var(--navy); color: white; }
 
+.second-click { position: fixed; z-index: 10; width: 80px; height: 80px; translate: -50% -50%; }
+
 /* In its usual corner, a toast would cover the buttons. */
 .toasts { --toasts-inset: 1rem 1rem auto auto; overflow-wrap: anywhere; }
 

@@ -100,6 +100,16 @@ await withTab(process.env.SITE, async (tab) => {
     }
   }
 
+  // Save poster takes Reply's place, and a later click there works even with nothing typed.
+  await tab.resize(1280, 800);
+  await tab.visit(birthday);
+  const spot = await tab.run(pointOn, "Reply");
+  await tab.click(...spot);
+  await tab.run(readForm);
+  await tab.run(() => new Promise((done) => setTimeout(done, 700)));
+  await tab.click(...spot);
+  assert.match((await tab.run(readForm)).notices, /Your poster is ready/);
+
   await expectDoubleIsSingle(tab, tab.click);
   await tab.useTouch();
   await expectDoubleIsSingle(tab, tab.tap);

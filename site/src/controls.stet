@@ -6,6 +6,7 @@ import ./card
 import ./ocean
 import ./poster/poster
 import ./poster/schedule { Pace }
+import ./reply { Reply }
 
 fn save_poster() {
   // Nothing that its reader does may change a delivered card, and that includes its poster.
@@ -64,10 +65,6 @@ pub view Controls() {
     <button class.primary={not card.is_delivered} on.click={save_poster()}>
       <Icon name={icons.download}/>"Save poster"
     </button>
-    if card.is_delivered {
-      <button class="primary reply" on.click={address.go_to_reply(card.crossing, card.names)}>
-        <Icon name={icons.reply}/>"Reply"
-      </button>
-    }
+    <Reply/>
   </div>
 }
