@@ -11,7 +11,7 @@ its posters have only been tried in Chromium.
 
     stet run --watch     # serves it at http://127.0.0.1:8080
     stet test            # runs the tests, some of which need Chromium
-    stet test --scripts  # also checks saved posters, following and the focus rings, in Chromium
+    stet test --scripts  # also checks saved posters, following, layout and clicks, in Chromium
     stet prove           # proves the claims
     stet release         # writes the site to site/dist
 
@@ -99,6 +99,13 @@ end's continent turns the crossing round.
 - Reply, Back and Forward each open a card afresh: she isn't paused or hurried, and the zoom and
   Follow her are as they'd be for a new visit.
 
+## Limits
+
+- A reload in the middle of very fast typing can lose the last few keys.
+- The link that's shown when copying fails doesn't follow later edits.
+- A very quick Back, Reply and Back can leave the site.
+- A double click on Reply that takes over half a second counts as two clicks.
+
 ## The rules
 
 What's proved is the working-out: which letters are built, where she is, and when. That the page and
@@ -151,8 +158,7 @@ A *hold* is a place where she puts a hand, and a letter's *link* is the plain ba
   last of them, or to the near gate if there are none. Skipping to the ending, as reduced motion
   does, puts her at the end of the bars with every letter risen.
 - *Only tested:* The letters before an edit don't rise again. The announcements are right, including
-  the ocean that she's above. A reload keeps the card, though one that comes in the middle of very
-  fast typing can miss the last few keys.
+  the ocean that she's above. A reload keeps the card.
 
 **Every letter spans the same ocean.**
 - *Only tested:* From port to port, a span is 400 km on every chart, though a squared coast can be
@@ -249,7 +255,9 @@ In site/src:
 
 test/poster.mjs plays saved posters, test/hurried.mjs compares the two paces, and test/lettering.mjs
 measures their words. test/following.mjs watches each frame while she's followed, and test/focus.mjs
-checks that each control shows when it has the keyboard. They're JavaScript, since a page test can't
-open a saved file, keep real time or read the screen.
+checks that each control shows when it has the keyboard. test/windows.mjs fits delivered cards to
+windows, test/fonts.mjs enlarges the browser's font, and test/reply.mjs double-clicks Reply. They're
+JavaScript, since a page test can't open a saved file, keep real time, read the screen, scroll with
+a finger or set the browser's font.
 
 It uses Stet's look, icons, toasts and extra/zoomable. No other ready-made part fitted.
