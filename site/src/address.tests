@@ -1,4 +1,5 @@
 import test_tabs { css, open_tab, wait, BrowserTab }
+import ./browsing { fields }
 import ./rules/message { Message }
 
 with test_tabs
@@ -13,12 +14,6 @@ test "a reload straight after steady typing keeps the message" {
 
   tab.reload()
   expect tab.value("Your message") == "home"
-}
-
-fn fields(tab: BrowserTab) -> List<Text> {
-  ["You are in", "They are in", "Your name", "Their name", "Your message"].map(
-    label => tab.value(label)
-  )
 }
 
 fn expect_kept(tab: BrowserTab) {

@@ -1,4 +1,5 @@
 import test_tabs { css, open_blank_tab, open_tab, wait, BrowserTab }
+import ./browsing { announced, saved_poster }
 
 with test_tabs
 
@@ -97,8 +98,6 @@ test "in Antarctica she's met by a penguin" {
   expect tab.count(css("#ocean [data-name=friend]")) == 0
   expect tab.count(css("#ocean [data-name=penguin]")) == 1
 }
-
-fn announced(tab: BrowserTab) -> List<Text> { tab.texts(css(".announcements p")) }
 
 test "the signs give the continents, the distance and the letters that are missing" {
   tab = open_tab("/")
@@ -280,8 +279,7 @@ test "the longest message plays on a phone, and saves" {
   tab.resize(360, 740)
   wait(3s)
   expect not tab.overflows_horizontally(css("html")) and not tab.overflows_horizontally(css("main"))
-  tab.click("Save poster")
-  expect tab.downloads()[0].body.size < 4_000_000
+  expect saved_poster(tab).body.size < 4_000_000
 }
 
 test "nothing that anyone does disturbs her" {

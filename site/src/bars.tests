@@ -1,5 +1,6 @@
 import test_tabs { css, open_tab, wait, BrowserTab }
 import ./art/tracing { boxes, numbers, rung_middles }
+import ./browsing { announced, last_rung, saved_poster, skip_to_end }
 import ./rules/chart { Chart }
 import ./rules/course { Course }
 import ./rules/crossing { Crossing }
@@ -92,8 +93,7 @@ test "so it does on the gangway, and when the crossing changes under her" {
   tab = open_tab("/?from=europe&to=africa&message=miss u mum!")
   tab.set_frame_rate(10)
   wait(2s)
-  last = attribute(tab, "input[type=range]", "max").to_int() else panic("a slider has an end")
-  tab.type("Rungs crossed", "{last - 3}")
+  tab.type("Rungs crossed", "{last_rung(tab) - 3}")
   expect_grip(tab)
   tab.type("They are in", "Antarctica")
   expect_grip(tab)
@@ -117,7 +117,7 @@ test "HI GRANDMOTHER has a hyphen for just as long as its second word is split" 
   tab.type("You are in", "North America")
   tab.type("They are in", "Europe")
   expect hyphens(tab) == 0
-  expect tab.texts(css(".announcements p")) == ["Type 1 more letter to reach Lisbon."]
+  expect announced(tab) == ["Type 1 more letter to reach Lisbon."]
 }
 
 test "a hyphen rises with its letter, and the letter's window shows all of it" {
@@ -142,10 +142,9 @@ test "the chart, the close-up and the poster have the same hyphen" {
   tab.set_frame_rate(4)
   wait(2s)
   tab.type("Rungs crossed", "90")
-  tab.click("Save poster")
 
   // The poster's close-up is another view of these bars.
-  poster = tab.downloads()[0].text()
+  poster = saved_poster(tab).text()
   bars = poster.cut_text(`<g id="bars">`).1 else panic("a poster has bars")
   for picture in [main_picture, close_up] {
     hyphen = "{picture} [data-name=hyphen]"
@@ -163,8 +162,7 @@ test "a typed hyphen is tubing that she colours, and gets no red one" {
   set_time_limit(120s)
   tab = open_tab("/?from=europe&to=africa&message=hi great-uncle")
   tab.set_frame_rate(4)
-  wait(2s)
-  tab.type("Rungs crossed", attribute(tab, "input[type=range]", "max"))
+  skip_to_end(tab)
   expect hyphens(tab) == 0 and tab.count(css("#ocean [data-name=letter]")) == 13
 
   // HI has 6 strokes, GREAT has 9, and UNCLE has 6.

@@ -1,41 +1,10 @@
 import test_tabs { css, open_blank_tab, open_tab, role, wait, BrowserTab }
+import ./browsing {
+  announced, birthday, copied_link, fields, longest_card, on_phone, printed, saved_poster,
+  skip_to_end,
+}
 
 with test_tabs
-
-pub const birthday = "/?from=europe&to=oceania&sender=Ana&recipient=Grandma"
-  + "&message=Happy birthday Grandma, I miss you so much&view=card"
-
-pub fn on_phone(address: Str) -> BrowserTab {
-  tab = open_blank_tab(browser: "phone")
-  tab.resize(390, 800)
-  tab.set_frame_rate(4)
-  tab.visit(address)
-  tab
-}
-
-pub fn announced(tab: BrowserTab) -> List<Text> { tab.texts(css(".announcements p")) }
-
-pub fn printed(tab: BrowserTab) -> List<Text> { tab.texts(css(".print p")) }
-
-// The slider goes only as far as the letters have risen.
-pub fn skip_to_end(tab: BrowserTab) {
-  wait(6s)
-  tab.type(
-    "Rungs crossed",
-    tab.attribute(css("input[type=range]"), "max") else panic("it has an end"),
-  )
-}
-
-fn copy_link(tab: BrowserTab) -> Text {
-  tab.click("Copy link")
-  link = tab.copied() else panic("a link is copied")
-  "/?{link.cut('?').1 else panic("a link has a query")}"
-}
-
-fn saved_poster(tab: BrowserTab) -> Text {
-  tab.click("Save poster")
-  (tab.downloads().last() else panic("a poster is saved")).text()
-}
 
 test "a copied link delivers the card that was written, and the sender stays at the form" {
   set_time_limit(120s)
@@ -44,11 +13,11 @@ test "a copied link delivers the card that was written, and the sender stays at 
   ana.type("Your name", "Ana")
   ana.type("Their name", "Grandma")
   ana.paste("Your message", "Happy birthday Grandma, I miss you so much")
-  link = copy_link(ana)
+  link = copied_link(ana)
   expect ana.count(role(:field, "Your message")) == 1
   ana.reload()
   expect ana.value("Their name") == "Grandma"
-  poster = saved_poster(ana)
+  poster = saved_poster(ana).text()
   expect poster.contains(">For Grandma, from Ana<")
   expect poster.contains(">37 letters required. 42 supplied. You are expected.<")
   ana.close()
@@ -60,8 +29,8 @@ test "a copied link delivers the card that was written, and the sender stays at 
   skip_to_end(tab)
   expect announced(tab) == ["She has arrived in Apia. Grandma is there to take her coat."]
   expect printed(tab) == ["HAPPY BIRTHDAY GRANDMA, I MISS YOU SO MUCH"]
-  expect saved_poster(tab) == poster
-  expect copy_link(tab) == link and tab.address() == link
+  expect saved_poster(tab).text() == poster
+  expect copied_link(tab) == link and tab.address() == link
 }
 
 test "a short message is delivered too, and its reader isn't asked for more" {
@@ -87,7 +56,8 @@ test "a short message is delivered too, and its reader isn't asked for more" {
 test "any address without view=card opens the form" {
   tab = open_tab(each("/?message=hi", "/?view=other&message=hi", "/?view=&message=hi#view=card"))
   expect tab.value("Your message") == "hi" and tab.count(css(".dedication")) == 0
-  expect copy_link(tab) == "/?from=north_america&to=europe&sender=&recipient=&message=hi&view=card"
+  expect copied_link(tab)
+    == "/?from=north_america&to=europe&sender=&recipient=&message=hi&view=card"
 }
 
 test "names are delivered as plain text, and only the form apologises" {
@@ -97,11 +67,11 @@ test "names are delivered as plain text, and only the form apologises" {
   form.paste("Your message", "Tea & cake + 100% me?")
   expect announced(form)[1..] == ["We regret that no tubing is carried for: %"]
 
-  tab = open_tab(copy_link(form), browser: "friend")
+  tab = open_tab(copied_link(form), browser: "friend")
   expect tab.texts(css(".dedication")) == [`For <b>&"李"</b>, from Zoë O'Neil`]
   expect tab.name_of(css("#ocean")) == "Monkey bars that read: TEA & CAKE + 100 ME?"
   expect announced(tab).size == 1
-  expect saved_poster(tab) == saved_poster(form)
+  expect saved_poster(tab).text() == saved_poster(form).text()
 }
 
 test "a kiss between two words is delivered as a space, which counts like any other" {
@@ -113,14 +83,14 @@ test "a kiss between two words is delivered as a space, which counts like any ot
   form.type("Your message", "")
   form.paste("Your message", "see you😘in june")
   expect announced(form)[1..] == ["We regret that no tubing is carried for: 😘"]
-  link = copy_link(form)
+  link = copied_link(form)
   form.close()
 
   tab = on_phone(link)
   skip_to_end(tab)
   expect announced(tab) == ["She has arrived in Lisbon. Someone is there to take her coat."]
   expect printed(tab) == ["SEE YOU IN JUNE"]
-  expect saved_poster(tab).contains(">15 letters required. 15 supplied. You are expected.<")
+  expect saved_poster(tab).text().contains(">15 letters required. 15 supplied. You are expected.<")
 }
 
 test "a recipient of three spaces is nobody, and someone takes her coat" {
@@ -137,9 +107,9 @@ test "a cut message is printed with word of the cut, which its posters have too"
   set_time_limit(120s)
   form = open_tab("/?message=")
   form.paste("Your message", "{landing}:45. Bring a coat")
-  (link, poster) = (copy_link(form), saved_poster(form))
+  (link, poster) = (copied_link(form), saved_poster(form).text())
   form.click("Hurry, calmly")
-  hurried = saved_poster(form)
+  hurried = saved_poster(form).text()
   form.close()
 
   tab = on_phone(link)
@@ -151,7 +121,7 @@ test "a cut message is printed with word of the cut, which its posters have too"
   tab.click("Start again")
   expect printed(tab) == [] and not tab.screen().contains("travel")
 
-  expect saved_poster(tab) == poster
+  expect saved_poster(tab).text() == poster
   for file in [poster, hurried] {
     expect file.contains(">15 letters required. 80 supplied. The rest did not travel.<")
   }
@@ -175,7 +145,7 @@ test "wherever a message meets the allowance, its reader gets all of it or is to
   start = "A".repeat(each(79, 80))
   for ending in Ending.all {
     tab.visit("/?view=card&message={start}{ending.typed}")
-    (whole, lines, poster) = (start + ending.whole, printed(tab), saved_poster(tab))
+    (whole, lines, poster) = (start + ending.whole, printed(tab), saved_poster(tab).text())
     if whole.size <= 80 {
       expect lines == [whole] and not tab.screen().contains("travel")
       expect poster.contains(" {whole.size} supplied. You are expected.<")
@@ -184,11 +154,6 @@ test "wherever a message meets the allowance, its reader gets all of it or is to
       expect poster.contains(" {lines[0].size} supplied. The rest did not travel.<")
     }
   }
-}
-
-pub fn longest_card() -> Text {
-  ws = "W".repeat(30)
-  "/?view=card&from=asia&to=africa&sender={ws}&recipient={ws}&message={ws}{ws}{ws}"
 }
 
 test "the longest card fits a phone without scrolling" {
@@ -230,20 +195,15 @@ test "on a phone, no inset is larger than another" {
   }
 }
 
-fn form(tab: BrowserTab) -> List<Text> {
-  ["You are in", "They are in", "Your name", "Their name", "Your message"].map(
-    label => tab.value(label)
-  )
-}
-
 test "Reply opens the form turned round, and Back and Forward each start her afresh" {
   set_time_limit(120s)
   tab = on_phone(birthday)
-  (link, poster) = (tab.address(), saved_poster(tab))
+  (link, poster) = (tab.address(), saved_poster(tab).text())
   if each(false, true) { skip_to_end(tab) }
   expect tab.texts(css("button.primary")) == ["Reply"]
   tab.click("Reply")
-  expect form(tab) == ["oceania", "europe", "Grandma", "Ana", ""] and tab.is_focused("Your message")
+  expect fields(tab) == ["oceania", "europe", "Grandma", "Ana", ""]
+    and tab.is_focused("Your message")
   expect announced(tab) == ["Apia to Måløy is 37 letters. Please begin typing."]
   tab.type("Your message", "thank you")
   expect announced(tab) == ["Type 28 more letters to reach Måløy."]
@@ -257,10 +217,10 @@ test "Reply opens the form turned round, and Back and Forward each start her afr
   expect announced(tab) == ["A message is on its way from Måløy."]
   wait(2s)
   expect tab.value("Rungs crossed") == "6"
-  expect saved_poster(tab) == poster
+  expect saved_poster(tab).text() == poster
 
   tab.forward()
-  expect form(tab) == ["oceania", "europe", "Grandma", "Ana", "thank you"]
+  expect fields(tab) == ["oceania", "europe", "Grandma", "Ana", "thank you"]
   expect tab.value("Rungs crossed") == "0"
 }
 
@@ -272,18 +232,18 @@ test "a reply can be changed, reloaded and sent, and the card that it answers is
   tab.type("You are in", "Asia")
   tab.type("Your name", "Gran")
   tab.type("Your message", "hi")
-  expect copy_link(tab) == "/?from=asia&to=europe&sender=Gran&recipient=Ana&message=hi&view=card"
+  expect copied_link(tab) == "/?from=asia&to=europe&sender=Gran&recipient=Ana&message=hi&view=card"
   tab.reload()
   tab.back()
   expect tab.address() == link and tab.is_visible("For Grandma, from Ana")
   expect tab.name_of(css("#ocean")).ends_with("I MISS YOU SO MUCH")
   tab.forward()
-  expect form(tab) == ["asia", "europe", "Gran", "Ana", "hi"]
+  expect fields(tab) == ["asia", "europe", "Gran", "Ana", "hi"]
 
   // A second reply starts empty.
   tab.back()
   tab.click("Reply")
-  expect form(tab) == ["oceania", "europe", "Grandma", "Ana", ""]
+  expect fields(tab) == ["oceania", "europe", "Grandma", "Ana", ""]
 }
 
 test "Forward has all of a reply that was typed faster than the address may change" {
@@ -302,14 +262,14 @@ test "Forward has all of a reply that was typed faster than the address may chan
 test "whatever its reader presses, the card is the same" {
   set_time_limit(120s)
   tab = on_phone("/?view=card&sender=Ana&message=hi")
-  (link, poster) = (tab.address(), saved_poster(tab))
+  (link, poster) = (tab.address(), saved_poster(tab).text())
   for button in ["Hurry, calmly", "Pause", "Zoom in", "Follow her", "Start again", "Copy link"] {
     tab.click(button)
     tab.press("x")
   }
 
   skip_to_end(tab)
-  expect tab.address() == link and saved_poster(tab) == poster
+  expect tab.address() == link and saved_poster(tab).text() == poster
   expect tab.is_visible("From Ana") and printed(tab) == ["HI"]
 }
 

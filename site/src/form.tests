@@ -1,4 +1,5 @@
 import test_tabs { css, open_tab, wait, BrowserTab }
+import ./browsing { announced, skip_to_end }
 import ./rules/continents { Continent }
 
 with test_tabs
@@ -101,10 +102,8 @@ test "a name's box takes 24 characters, with spaces where they're typed" {
 test "the recipient takes her coat, and a name needs no tubing" {
   tab = open_tab("/?message=see you in june&sender=Ana&recipient=李")
   tab.set_frame_rate(4)
-  wait(2s)
-  tab.type("Rungs crossed", tab.attribute(css("input[type=range]"), "max") else "")
-  expect tab.texts(css(".announcements p"))
-    == ["She has arrived in Lisbon. 李 is there to take her coat."]
+  skip_to_end(tab)
+  expect announced(tab) == ["She has arrived in Lisbon. 李 is there to take her coat."]
 }
 
 test "at 1280 by 800 the box shows all of a birthday greeting, and the page doesn't scroll" {

@@ -1,7 +1,10 @@
 import test_tabs { becomes_true, css, open_blank_tab, open_tab, wait, BoundingBox, BrowserTab }
 import ./art/map { zoom_corner }
 import ./art/tracing { numbers }
-import ./delivered { announced, birthday, longest_card, on_phone, printed, skip_to_end }
+import ./browsing {
+  announced, birthday, birthday_form, in_window, longest_card, on_phone, printed, saved_poster,
+  skip_to_end,
+}
 import ./rules/geometry { point }
 
 with test_tabs
@@ -51,8 +54,7 @@ test "the page and the poster have the same whale, in the water between Ireland 
   placement = tab.attribute(css("#ocean [data-name=whale]"), "transform") else panic("it's placed")
   expect placement.starts_with("translate(852.9 307.3)")
 
-  tab.click("Save poster")
-  poster = tab.downloads()[0].text()
+  poster = saved_poster(tab).text()
   drift =
     poster.cut_text(`id="bars"`).0.cut_text(`data-name="whale"`).1 else panic("it has a whale")
   expect drift.contains(`values="852.9 307.3;`)
@@ -119,7 +121,7 @@ test "following starts on only in a delivered card whose letters would be under 
     expect shows_all(tab) and (letter_pixels(tab) < 24.0) == is_small
   }
 
-  expect not follows(on_phone(birthday.replace("&view=card", "")))
+  expect not follows(on_phone(birthday_form))
 }
 
 test "with reduced motion she has arrived, the message is printed and nothing moves" {
@@ -166,11 +168,10 @@ test "in the form she's followed through edits, resizing and Start again, and th
   set_time_limit(120s)
   tab = open_tab("/?from=europe&to=africa&message=miss u mum")
   tab.set_frame_rate(4)
-  tab.click("Save poster")
+  poster = saved_poster(tab)
   tab.click("Follow her")
   skip_to_end(tab)
-  tab.click("Save poster")
-  expect tab.downloads()[0].body == tab.downloads()[1].body
+  expect saved_poster(tab) == poster
 
   for (more, width) in [
     ("!", 320),
@@ -224,15 +225,6 @@ test "zooming or panning by hand stops following, and leaves the chart zoomed" {
   }
 }
 
-fn in_window(address: Str, width: Int, height: Int) -> BrowserTab {
-  tab = open_blank_tab()
-  tab.add_touch_screen()
-  tab.resize(width, height)
-  tab.set_frame_rate(4)
-  tab.visit(address)
-  tab
-}
-
 // Those of these that don't show whole in a window of this size, if the page isn't scrolled.
 fn out_of_window(tab: BrowserTab, width: Int, height: Int, targets: List<Text>) -> List<Text> {
   window = BoundingBox {
@@ -251,7 +243,7 @@ fn out_of_window(tab: BrowserTab, width: Int, height: Int, targets: List<Text>) 
 test "on a sideways phone, a birthday card's reader sees her from gate to gate" {
   set_time_limit(5m)
   (width, height) = each((844, 390), (667, 375), (932, 430))
-  tab = in_window(birthday, width, height)
+  tab = in_window(birthday, width, height, has_touch: true)
   parts: List<Text> = [css(".dedication"), css(chart_frame), "Follow her", "Reply"]
   expect out_of_window(tab, width, height, parts) == []
 
@@ -268,7 +260,7 @@ test "on a sideways phone, a birthday card's reader sees her from gate to gate" 
 
 test "she's found again after a swipe, and is still followed when the phone is turned" {
   set_time_limit(120s)
-  tab = in_window(birthday, 844, 390)
+  tab = in_window(birthday, 844, 390, has_touch: true)
   wait(6s)
   tab.finger_down(css(chart_frame), 100, 150)
   tab.finger_move(css(chart_frame), 100, 40)
@@ -289,7 +281,7 @@ test "she's found again after a swipe, and is still followed when the phone is t
 
 test "the longest card's chart shows on a small sideways phone, and in a low window" {
   set_time_limit(120s)
-  tab = in_window(longest_card(), 667, 375)
+  tab = in_window(longest_card(), 667, 375, has_touch: true)
   expect out_of_window(tab, 667, 375, [css(".main-panel"), "Follow her", "Reply"]) == []
   expect not tab.overflows_horizontally(css("html, main"))
 
