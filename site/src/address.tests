@@ -4,6 +4,31 @@ import ./rules/message { Message }
 
 with test_tabs
 
+test "the form's address opens the same form for someone else, and a reload keeps it" {
+  tab = open_tab("/")
+  tab.type("You are in", "Oceania")
+  tab.type("Your message", "tea & cake?")
+  tab.click("Copy link")
+  link = tab.copied() else panic("a link is copied")
+  expect link.starts_with("http") and link.ends_with("{tab.address()}&view=card")
+
+  friend = open_tab(tab.address(), browser: "phone")
+  expect (friend.value("You are in"), friend.value("They are in")) == ("oceania", "europe")
+  expect friend.value("Your message") == "tea & cake?"
+
+  friend.type("Your message", "")
+  wait(1s)
+  friend.reload()
+  expect friend.value("Your message") == ""
+}
+
+test "a mangled link still opens a card" {
+  tab = open_tab("/?from=atlantis&to=north_america")
+  expect (tab.value("You are in"), tab.value("They are in")) == ("europe", "north_america")
+  tab.visit("/?from=asia&to=asia")
+  expect (tab.value("You are in"), tab.value("They are in")) == ("europe", "asia")
+}
+
 test "a reload straight after steady typing keeps the message" {
   tab = open_tab("/?message=")
   tab.set_frame_rate(4)

@@ -1,3 +1,5 @@
+import test_tabs { css, open_tab, wait }
+import ./browsing { announced }
 import ./rules/continents { Ocean }
 import ./rules/crossing { every_crossing, on_globe }
 
@@ -47,4 +49,52 @@ test "wherever she's left dangling, it's above the ocean that's named" {
   }
 
   expect misplaced == []
+}
+
+test "each stage of the journey is announced" with test_tabs {
+  set_time_limit(120s)
+  tab = open_tab("/")
+  tab.set_frame_rate(4)
+  tab.type("Your message", " ".repeat(20))
+  expect announced(tab) == ["Kitty Hawk to Lisbon is 15 letters. Please begin typing."]
+  tab.type("Your message", "see you in jun")
+  expect announced(tab) == ["Type 1 more letter to reach Lisbon."]
+  wait(45s)
+  expect announced(tab)
+    == ["She is dangling above the Atlantic. This is normal. Type 1 more letter to reach Lisbon."]
+  tab.press("e")
+  expect announced(tab) == ["Your message reaches Lisbon. She is on her way."]
+  expect tab.count(css("#ocean [data-name=missing]")) == 0
+  wait(10s)
+  expect announced(tab) == ["She has arrived in Lisbon. Someone is there to take her coat."]
+
+  // A space at the end changes nothing, so it doesn't send her back out to sea.
+  tab.press("space")
+  expect announced(tab) == ["She has arrived in Lisbon. Someone is there to take her coat."]
+}
+
+test "a closing space counts only once a letter follows it" with test_tabs {
+  tab = open_tab("/?message=SEE YOU SOON!")
+  tab.press("space")
+  expect announced(tab) == ["Type 2 more letters to reach Lisbon."]
+  tab.press("x")
+  expect announced(tab) == ["Your message reaches Lisbon. She is on her way."]
+}
+
+test "the card says what it has had to leave out" with test_tabs {
+  tab = open_tab("/")
+  tab.type("Your message", "")
+  tab.paste("Your message", "🐋 " + "a".repeat(81))
+  expect announced(tab)[1..] == [
+    "We regret that no tubing is carried for: 🐋",
+    "Your allowance is 80 letters. The rest will not travel.",
+  ]
+  expect tab.count(css("#ocean [data-name=letter]")) == 80
+}
+
+test "what's left out is named as it was typed, and the rest says the same" with test_tabs {
+  tab = open_tab("/?message=")
+  tab.paste("Your message", "안녕 it´s ½ way")
+  expect announced(tab)[1..] == ["We regret that no tubing is carried for: 안 녕 ½"]
+  expect tab.name_of(css("#ocean")) == "Monkey bars that read: IT'S WAY"
 }

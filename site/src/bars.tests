@@ -1,6 +1,8 @@
 import test_tabs { css, open_tab, wait, BrowserTab }
 import ./art/tracing { boxes, numbers, rung_middles }
-import ./browsing { announced, last_rung, saved_poster, skip_to_end }
+import ./browsing {
+  announced, has_hand_at, is_wearing_coat, last_rung, saved_poster, skip_to_end, white_and_coloured,
+}
 import ./rules/chart { Chart }
 import ./rules/course { Course }
 import ./rules/crossing { Crossing }
@@ -11,6 +13,75 @@ with test_tabs
 
 const main_picture = "#ocean"
 const close_up = "#close_up > svg > g:last-child"
+
+test "each letter that's typed is built, with a link that leads to it" {
+  tab = open_tab("/")
+  tab.type("Your message", "hi mum")
+  expect tab.name_of(css("#ocean")) == "Monkey bars that read: HI MUM"
+  expect tab.count(css("#ocean [data-name=letter]")) == 5
+  expect tab.count(css("#ocean [data-name=link]")) == 5
+}
+
+test "a new letter rises from the sea, while the others stay up" {
+  tab = open_tab("/?message=hi")
+  risen = css("#ocean .rising[transform='translate(0 0)'] [data-name=letter]")
+  wait(1s)
+  tab.press("t")
+  wait(300ms)
+  expect tab.count(risen) == 2
+  wait(400ms)
+  expect tab.count(risen) == 3
+}
+
+test "she colours each stroke as she goes, and ends with a hand on the last rung" {
+  set_time_limit(120s)
+  tab = open_tab("/")
+  tab.type("Your message", "hi")
+  expect white_and_coloured(tab) == (6, 0)
+  expect has_hand_at(tab, -105, -156)
+
+  // The H takes 0.6 s to rise. It's five swings away, and its first stroke takes two more.
+  wait(2450ms)
+  expect white_and_coloured(tab) == (5, 1)
+  wait(6s)
+  expect white_and_coloured(tab) == (0, 6)
+  expect has_hand_at(tab, 170, 0)
+}
+
+test "deleting the bars from under her leaves her on the last rung that remains" {
+  set_time_limit(120s)
+  tab = open_tab("/")
+  tab.type("Your message", "hi")
+  wait(9s)
+  tab.press("backspace")
+  expect has_hand_at(tab, 80, 0) and white_and_coloured(tab) == (0, 3)
+  tab.press("backspace")
+  expect has_hand_at(tab, -105, -156)
+}
+
+test "one letter short she keeps her coat, and with that letter someone takes it" {
+  set_time_limit(120s)
+  tab = open_tab("/")
+  tab.set_frame_rate(4)
+  tab.type("Your message", "see you in jun")
+  wait(45s)
+  expect has_hand_at(tab, 1380, 0) and is_wearing_coat(tab)
+  tab.press("e")
+  wait(10s)
+  expect has_hand_at(tab, 1605, -156) and not is_wearing_coat(tab)
+  expect tab.count(css("#ocean [data-name=link] path[d='M1478 0 1605 -156']")) == 1
+  expect tab.count(css("#ocean [data-name=welcome][transform*='rotate(92)']")) == 1
+  tab.press("backspace")
+  expect has_hand_at(tab, 1380, 0) and is_wearing_coat(tab)
+}
+
+test "in Antarctica she's met by a penguin" {
+  tab = open_tab("/")
+  expect tab.count(css("#ocean [data-name=friend]")) == 1
+  tab.type("They are in", "Antarctica")
+  expect tab.count(css("#ocean [data-name=friend]")) == 0
+  expect tab.count(css("#ocean [data-name=penguin]")) == 1
+}
 
 fn attribute(tab: BrowserTab, selector: Str, name: Str) -> Text {
   tab.attribute(css(selector), name) else panic("the element has this attribute")

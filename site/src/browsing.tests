@@ -55,3 +55,21 @@ pub fn fields(tab: BrowserTab) -> List<Text> {
 pub fn announced(tab: BrowserTab) -> List<Text> { tab.texts(css(".announcements p")) }
 
 pub fn printed(tab: BrowserTab) -> List<Text> { tab.texts(css(".print p")) }
+
+pub fn has_hand_at(tab: BrowserTab, x: Int, y: Int) -> Bool {
+  tab.count(css("#ocean [data-name=hand][transform^='translate({x} {y})']")) > 0
+}
+
+// How many strokes are still white, and how many are coloured from end to end.
+pub fn white_and_coloured(tab: BrowserTab) -> (Int, Int) {
+  strokes = "#ocean [data-name=paint] path"
+  (
+    tab.count(css("{strokes}[stroke-dashoffset='1.01']")),
+    tab.count(css("{strokes}[stroke-dashoffset='0']")),
+  )
+}
+
+pub fn is_wearing_coat(tab: BrowserTab) -> Bool {
+  tab.attribute(css("#ocean [data-name=coat]"), "transform")
+    == tab.attribute(css("#ocean [data-name=cardigan]"), "transform")
+}

@@ -1,10 +1,68 @@
-import test_tabs { css, open_tab, wait, BrowserTab }
-import ./browsing { saved_poster }
+import test_tabs { css, open_blank_tab, open_tab, wait, BrowserTab }
+import ./browsing { announced, has_hand_at, is_wearing_coat, saved_poster, white_and_coloured }
 
 with test_tabs
 
 const ordinary_notice = "Your poster is ready. Open it in a browser to see it move."
 const hurried_notice = "Your hurried poster is ready. Open it in a browser to see it move."
+
+fn rungs_crossed(tab: BrowserTab) -> Int {
+  tab.value("Rungs crossed").to_int() else panic("a slider holds a number")
+}
+
+test "she can be paused, hurried, moved and started again" {
+  set_time_limit(120s)
+  tab = open_tab("/")
+  wait(1725ms)
+  expect rungs_crossed(tab) == 4
+  tab.click("Pause")
+  whale = tab.attribute(css("#ocean [data-name=whale]"), "transform")
+  wait(1s)
+  expect rungs_crossed(tab) == 4
+  expect tab.attribute(css("#ocean [data-name=whale]"), "transform") == whale
+
+  tab.click("Hurry, calmly")
+  tab.click("Play")
+  wait(1s)
+  expect rungs_crossed(tab) == 20
+
+  tab.click("Pause")
+  tab.type("Rungs crossed", "0")
+  expect has_hand_at(tab, -105, -156) and white_and_coloured(tab).1 == 0
+  tab.type("Rungs crossed", "30")
+  tab.click("Start again")
+  expect rungs_crossed(tab) == 0 and tab.is_visible("Pause")
+}
+
+test "the slider can't put her on a letter that's still under water" {
+  tab = open_tab("/")
+  tab.type("Rungs crossed", "30")
+  expect has_hand_at(tab, -105, -156)
+}
+
+test "with reduced motion, the card shows how each journey ends until Play is pressed" {
+  set_time_limit(120s)
+  tab = open_blank_tab()
+  tab.set_reduced_motion(true)
+  tab.visit("/")
+  tab.paste("Your message", " to you")
+  expect announced(tab) == ["She has arrived in Lisbon. Someone is there to take her coat."]
+  expect not is_wearing_coat(tab)
+  tab.click("Play")
+  tab.click("Swap continents")
+  expect has_hand_at(tab, -105, -156)
+}
+
+test "the poster has the crossing and the message that are on the card" {
+  tab = open_tab("/")
+  tab.type("They are in", "Africa")
+  tab.type("Your message", "hi")
+  file = saved_poster(tab)
+  expect tab.downloads().size == 1
+  expect file.name == "in-the-event-of-ocean-north-america-to-africa.svg"
+  expect file.text().contains("<title>In the Event of Ocean: HI</title>")
+  expect file.text().contains(">to Dakar<")
+}
 
 fn write_birthday_card() -> BrowserTab {
   tab = open_tab("/?from=europe&to=oceania&sender=Ana&recipient=Grandma&message=")

@@ -32,6 +32,15 @@ fn continents(tab: BrowserTab) -> (Text, Text) {
   (tab.value("You are in"), tab.value("They are in"))
 }
 
+test "the two continents are never the same" {
+  tab = open_tab("/")
+  tab.type("You are in", "Europe")
+  expect (tab.value("You are in"), tab.value("They are in")) == ("europe", "north_america")
+  tab.type("They are in", "Asia")
+  tab.click("Swap continents")
+  expect (tab.value("You are in"), tab.value("They are in")) == ("asia", "europe")
+}
+
 test "arrowing past their continent on the way to yours leaves them where they were" {
   tab = open_tab("/?message=")
   for _ in 0..3 { tab.press_in("You are in", "down") }

@@ -1,3 +1,4 @@
+import test_tabs { css, open_tab, wait }
 import ./art/tracing { boxes }
 import ./art/tubing
 import ./rules/chart { Chart }
@@ -24,4 +25,24 @@ test "the close-up never leaves out a hyphen that's within its view" {
       }
     }
   }
+}
+
+test "a message that's too short gets the life vest, and one that's long enough gets the coat"
+    with test_tabs {
+  set_time_limit(120s)
+  tab = open_tab("/")
+  tab.set_frame_rate(4)
+  tab.type("Your message", "hi")
+  expect tab.texts(css(".insets li")) == [
+    "1 Keep one hand on a rung at all times.",
+    "2 Lift feet for whales. Do not mention it.",
+    "3 a b c If words run out, put on your life vest.",
+  ]
+  expect tab.attribute(css("#ocean [data-name=vest]"), "opacity") == "0"
+  wait(12s)
+  expect tab.attribute(css("#ocean [data-name=vest]"), "opacity") == "1"
+
+  tab.paste("Your message", ", see you soon")
+  expect tab.texts(css(".insets p"))[2] == "On arrival, surrender your coat."
+  expect tab.attribute(css("#ocean [data-name=vest]"), "opacity") == "0"
 }

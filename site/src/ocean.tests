@@ -9,6 +9,30 @@ import ./rules/geometry { point }
 
 with test_tabs
 
+test "the signs give the continents, the distance and the letters that are missing" {
+  tab = open_tab("/")
+  tab.type("Your message", "hi")
+  expect tab.texts(css("#ocean :not([data-name=missing]) > text")) == [
+    "NORTH AMERICA", "from Kitty Hawk", "EUROPE", "to Lisbon", "Atlantic, 5,732 km",
+    "1 letter = 400 km", "N", "13 MORE LETTERS",
+  ]
+  expect tab.texts(css("#ocean [data-name=missing]")).join(" ") == "3 4 5 6 7 8 9 10 11 12 13 14 15"
+
+  tab.type("You are in", "Asia")
+  tab.type("They are in", "South America")
+  expect tab.texts(css("#ocean :not([data-name=missing]) > text")) == [
+    "ASIA", "from Choshi", "SOUTH AMERICA", "to Valparaíso", "Pacific, 17,039 km",
+    "1 letter = 400 km", "N", "41 MORE LETTERS",
+  ]
+}
+
+test "the chart says so when north is far from the top" {
+  tab = open_tab("/")
+  expect tab.texts(css("[data-name=notice]")).is_empty()
+  tab.click("Swap continents")
+  expect tab.texts(css("[data-name=notice]")) == ["The Earth has been turned for your comfort."]
+}
+
 test "on a phone, the zoom buttons don't hide the greeter at the end of a long message" {
   set_time_limit(120s)
   message = "happy birthday darling, sorry about missing dinner again, please kiss mother"
