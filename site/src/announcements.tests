@@ -98,3 +98,11 @@ test "what's left out is named as it was typed, and the rest says the same" with
   expect announced(tab)[1..] == ["We regret that no tubing is carried for: 안 녕 ½"]
   expect tab.name_of(css("#ocean")) == "Monkey bars that read: IT'S WAY"
 }
+
+test "a caret between two digits is built as a space, and is apologised for" with test_tabs {
+  tab = open_tab("/?message=")
+  tab.type("Your message", "5^2 is 25")
+  expect tab.name_of(css("#ocean")) == "Monkey bars that read: 5 2 IS 25"
+  expect announced(tab)
+    == ["Type 6 more letters to reach Lisbon.", "We regret that no tubing is carried for: ^"]
+}

@@ -117,3 +117,15 @@ test "a delivered card's poster isn't hurried by its reader, though a reply's is
   tab.click("Hurry, calmly")
   expect saved_poster(tab).name == "in-the-event-of-ocean-europe-to-north-america-hurried.svg"
 }
+
+test "with no message, both posters are for you and ask for calm" {
+  tab = open_tab("/?message=")
+  ordinary = saved_poster(tab)
+  tab.click("Hurry, calmly")
+  hurried = saved_poster(tab)
+  expect hurried.name == "in-the-event-of-ocean-north-america-to-europe-hurried.svg"
+  for file in [ordinary, hurried] {
+    expect file.text().contains(">For you<")
+    expect file.text().contains(">15 letters required. 0 supplied. Remain calm.<")
+  }
+}

@@ -1,7 +1,7 @@
 import test_tabs { css, open_blank_tab, open_tab, role, wait, BrowserTab }
 import ./browsing {
-  announced, birthday, copied_link, fields, longest_card, on_phone, printed, saved_poster,
-  skip_to_end,
+  announced, birthday, copied_link, fields, has_hand_at, longest_card, on_phone, printed,
+  saved_poster, skip_to_end,
 }
 
 with test_tabs
@@ -276,4 +276,85 @@ test "whatever its reader presses, the card is the same" {
 test "nothing that its reader does disturbs her" {
   set_time_limit(120s)
   on_phone("/?view=card&sender=Ana&message=hi").run_random_steps(40)
+}
+
+test "with reduced motion, Start again plays a delivered card from the near gate" {
+  set_time_limit(120s)
+  tab = open_blank_tab()
+  tab.set_reduced_motion(true)
+  tab.set_frame_rate(4)
+  tab.visit("/?view=card&message=hi")
+  dangling = "She is dangling above the Atlantic. This is normal. The message is 13 letters short."
+  expect announced(tab) == [dangling] and printed(tab) == ["HI"]
+
+  tab.click("Start again")
+  expect has_hand_at(tab, -105, -156) and printed(tab) == []
+  expect tab.name_of(css(".controls > button:first-child")) == "Pause"
+  expect announced(tab) == ["A message is on its way from Kitty Hawk."]
+  wait(9s)
+  expect announced(tab) == [dangling] and printed(tab) == ["HI"]
+}
+
+test "Reply by the keyboard covers no spot, and nothing of a cut message is left in the form" {
+  set_time_limit(120s)
+  tab = open_tab("/?view=card&sender=Ana&message={"A".repeat(81)}")
+  tab.press_in("Reply", "enter")
+  expect fields(tab) == ["europe", "north_america", "", "Ana", ""]
+  expect tab.is_focused("Your message") and tab.count(css(".second-click")) == 0
+  expect announced(tab) == ["Lisbon to Kitty Hawk is 15 letters. Please begin typing."]
+
+  tab.type("Your message", "hi")
+  poster = saved_poster(tab).text()
+  expect poster.contains(">For Ana<")
+  expect poster.contains(">15 letters required. 2 supplied. Remain calm.<")
+
+  // A click does cover its spot.
+  tab.back()
+  tab.click("Reply")
+  expect tab.count(css(".second-click")) == 1
+}
+
+test "only the sender hears that spaces have filled the message box" {
+  set_time_limit(120s)
+  form = open_tab("/?message=")
+  form.paste("Your message", "hi{" ".repeat(236)}")
+  expect announced(form) == ["Type 13 more letters to reach Lisbon."]
+  form.type("Your message", "")
+  form.paste("Your message", "hi{" ".repeat(237)}")
+  expect announced(form)[1..] == ["The message box is full. Any more will not travel."]
+  link = copied_link(form)
+  form.close()
+
+  tab = on_phone(link)
+  skip_to_end(tab)
+  expect printed(tab) == ["HI"] and not tab.screen().contains("travel")
+  expect saved_poster(tab).text().contains(">15 letters required. 2 supplied. Remain calm.<")
+}
+
+test "in Antarctica, Grandma takes her coat and is still a penguin" {
+  set_time_limit(120s)
+  tab = on_phone(
+    "/?view=card&from=south_america&to=antarctica&recipient=Grandma&message=wish you were warmer"
+  )
+  skip_to_end(tab)
+  expect announced(tab) == ["She has arrived in Maitri. Grandma is there to take her coat."]
+  expect tab.count(css("#ocean [data-name=penguin]")) == 1
+  expect tab.count(css("[data-name=friend]")) == 0
+
+  poster = saved_poster(tab).text()
+  chart = poster.cut_text("<use").0
+  expect chart.contains(`data-name="penguin"`) and not poster.contains(`data-name="friend"`)
+  expect poster.contains(">16 letters required. 20 supplied. You are expected.<")
+  expect chart.contains(`dur="66000ms"`)
+}
+
+test "an empty card keeps the room of a dangling one, though she never sets out" {
+  rooms = ["", "hi"].map(
+    message => open_tab("/?view=card&message={message}")
+      .attribute(css(".announcements"), "data-room")
+  )
+  expect rooms == [
+    "She is dangling above the Atlantic. This is normal. The message is 15 letters short.",
+    "She is dangling above the Atlantic. This is normal. The message is 13 letters short.",
+  ]
 }
