@@ -1,13 +1,12 @@
 #!/usr/bin/env node
 // Checks that someone with only a keyboard can see where it is.
 import assert from "node:assert/strict";
+import { openCard } from "./support/cards.mjs";
 import { withTab } from "./support/chromium.mjs";
+import { elements, waitFor } from "./support/page.mjs";
 
-// Waits for the card to be drawn, and for any fade to end.
-async function settle() {
-  do await new Promise(requestAnimationFrame);
-  while (!document.querySelector("#ocean") || document.getAnimations().length > 0);
-}
+// Waits for any fade to end.
+const settle = () => waitFor(() => document.getAnimations().length === 0);
 
 function focusedName() {
   const control = document.activeElement;
@@ -36,7 +35,7 @@ await withTab(process.env.SITE, async (tab) => {
   // Nothing may move or scroll, so that only the focus changes the picture.
   await tab.reduceMotion();
   await tab.resize(1100, 900);
-  await tab.visit("/");
+  await openCard(tab);
   await tab.run(settle);
   await tab.run(() => document.activeElement.blur());
   await tab.run(settle);
@@ -52,7 +51,7 @@ await withTab(process.env.SITE, async (tab) => {
     if (await tab.run(pixelsChanged, unfocused, await tab.screenshot()) < 100) unmarked.add(name);
   }
 
-  const controls = await tab.run(() => document.querySelectorAll("button, input, select").length);
+  const controls = await tab.run(() => elements("button, input, select").length);
   assert.ok(reached.has("Chart of the crossing"));
   assert.equal(reached.size, controls + 1, "Tab doesn't reach every control");
   assert.deepEqual([...unmarked], [], "these don't show that they have the focus");

@@ -2,29 +2,24 @@
 // Watches every frame that Chromium draws while she's followed. A page test has its own clock, and
 // would miss a view that's a frame late, or that a CSS transition holds back.
 import assert from "node:assert/strict";
+import { openCard } from "./support/cards.mjs";
 import { withTab } from "./support/chromium.mjs";
+import { element, elements, nextFrame, press } from "./support/page.mjs";
 
 // Takes each step in turn, and names those after which a frame has her out of view.
 async function watch() {
-  const find = (selector) => document.querySelector(selector);
-  const box = (element) => element.getBoundingClientRect();
-  while (!find("#ocean")) await new Promise(requestAnimationFrame);
-
-  // This timer comes after the frame's own callbacks, and so sees what they drew.
-  const nextFrame = () => new Promise((done) => requestAnimationFrame(() => setTimeout(done)));
+  const box = (part) => part.getBoundingClientRect();
   const isInView = () => {
-    const frame = box(find(".zoomable-frame"));
-    const parts = document.querySelectorAll("#ocean :is([data-name=hand], [data-name=leg])");
-    return find("#ocean").getScreenCTM().a * 96 >= 40 && [...parts].map(box).every((part) =>
+    const frame = box(element(".zoomable-frame"));
+    const parts = elements("#ocean :is([data-name=hand], [data-name=leg])");
+    return element("#ocean").getScreenCTM().a * 96 >= 40 && parts.map(box).every((part) =>
       frame.left < part.left && part.right < frame.right &&
       frame.top < part.top && part.bottom < frame.bottom);
   };
 
-  const press = (name) => [...document.querySelectorAll("button")]
-    .find((button) => (button.ariaLabel ?? button.textContent) === name).click();
   const enter = (selector, value) => {
-    find(selector).value = value;
-    find(selector).dispatchEvent(new Event("input", { bubbles: true }));
+    element(selector).value = value;
+    element(selector).dispatchEvent(new Event("input", { bubbles: true }));
   };
 
   // A zoom button leaves its transition on.
@@ -55,7 +50,7 @@ async function watch() {
 await withTab(process.env.SITE, async (tab) => {
   for (const width of [390, 1280]) {
     await tab.resize(width, 800);
-    await tab.visit("/?message=see+you+in+june");
+    await openCard(tab, { message: "see you in june" });
     assert.deepEqual(await tab.run(watch), [], `she's out of view at ${width} px`);
   }
 });

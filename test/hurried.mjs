@@ -1,8 +1,8 @@
 #!/usr/bin/env node
 // Saves each card's poster at both paces, and plays the hurried file against the ordinary one.
 import assert from "node:assert/strict";
+import { birthday, openPoster } from "./support/cards.mjs";
 import { withTab } from "./support/chromium.mjs";
-import { openPoster } from "./support/saving.mjs";
 import { watchPoster } from "./support/watching.mjs";
 
 // Each has the time at which she gets to the end of the bars when she's hurried, and both loops.
@@ -10,7 +10,7 @@ const cards = [
   ["north_america", "europe", "", 1000, [6000, 6000]],
   ["north_america", "europe", "hi", 2500, [12_000, 12_000]],
   ["north_america", "europe", "see you in june", 10_312.5, [48_000, 18_000]],
-  ["europe", "oceania", "Happy birthday Grandma, I miss you so much", 25_125, [108_000, 36_000]],
+  [birthday.from, birthday.to, birthday.message, 25_125, [108_000, 36_000]],
 ];
 
 // The same moments of her wait, her crossing and her rest, for a crossing that takes this long. The
@@ -33,7 +33,7 @@ function assertAlike(frames, others, tolerance, what) {
 await withTab(process.env.SITE, async (tab) => {
   for (const [from, to, message, ending, loops] of cards) {
     console.log(`${from} to ${to}: ${message}`);
-    const card = { from, to, message, sender: "Ana", recipient: "Grandma" };
+    const card = { ...birthday, from, to, message };
     await openPoster(tab, card);
     const ordinary = await tab.run(watchPoster, moments(4 * (ending - 1000)), sideshowTimes);
     await openPoster(tab, card, { isHurried: true });

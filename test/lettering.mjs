@@ -1,8 +1,8 @@
 #!/usr/bin/env node
 // Saves posters with awkward names or a cut message, and measures their lettering as Chromium draws it.
 import assert from "node:assert/strict";
+import { openPoster } from "./support/cards.mjs";
 import { withTab } from "./support/chromium.mjs";
-import { openPoster } from "./support/saving.mjs";
 
 const both = (name) => [name, name, `For ${name}, from ${name}`];
 const cards = [

@@ -1,8 +1,8 @@
 #!/usr/bin/env node
 // Saves posters from the built site, and plays each saved file in Chromium.
 import assert from "node:assert/strict";
+import { openPoster } from "./support/cards.mjs";
 import { withTab } from "./support/chromium.mjs";
-import { openPoster } from "./support/saving.mjs";
 import { watchPoster } from "./support/watching.mjs";
 
 // The gate that she's holding is 0 for the near one, 1 for the far one, and -1 for neither.

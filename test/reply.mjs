@@ -4,50 +4,40 @@
 import assert from "node:assert/strict";
 import { readFileSync } from "node:fs";
 import { setTimeout as sleep } from "node:timers/promises";
+import { birthday, openDelivered } from "./support/cards.mjs";
 import { withTab } from "./support/chromium.mjs";
-
-const birthday = `/?${new URLSearchParams({
-  view: "card", from: "europe", to: "oceania", sender: "Ana", recipient: "Grandma",
-  message: "Happy birthday Grandma, I miss you so much",
-})}`;
+import { button, element, elements, nextFrame, waitFor } from "./support/page.mjs";
 
 // Scrolls to a button, and gives a point that's this part of the way across it.
 async function pointOn(name, across = 0.5) {
-  const find = () =>
-    [...document.querySelectorAll("button")].find((each) => each.textContent === name);
-  do await new Promise(requestAnimationFrame);
-  while (!find());
-  find().scrollIntoView({ block: "nearest" });
-  const { x, y, width, height } = find().getBoundingClientRect();
+  const target = await waitFor(() => button(name));
+  target.scrollIntoView({ block: "nearest" });
+  const { x, y, width, height } = target.getBoundingClientRect();
   return [x + width * across, y + height / 2];
 }
 
 async function readForm() {
-  await new Promise((done) => requestAnimationFrame(() => requestAnimationFrame(done)));
-  const find = (selector) => document.querySelector(selector);
+  await nextFrame();
+  await nextFrame();
   return {
     focus: document.activeElement.id,
-    message: find("#message").value,
-    announcement: find(".announcements").textContent,
-    notices: find(".toasts")?.textContent ?? "",
+    message: element("#message").value,
+    announcement: element(".announcements").textContent,
+    notices: element(".toasts")?.textContent ?? "",
   };
 }
 
 async function dedicationAfterBack() {
   history.back();
-  for (let frames = 0; frames < 300 && !document.querySelector(".dedication"); frames++) {
-    await new Promise(requestAnimationFrame);
-  }
-  return document.querySelector(".dedication")?.textContent;
+  return (await waitFor(() => element(".dedication"), 300)).textContent;
 }
 
 // All that a stray click could change.
 function readControls() {
-  const all = (selector) => [...document.querySelectorAll(selector)];
   return {
     address: location.href,
-    buttons: all("button").map((each) => [each.ariaLabel, each.ariaPressed]),
-    chartWidth: document.querySelector("#ocean").getBoundingClientRect().width,
+    buttons: elements("button").map((each) => [each.ariaLabel, each.ariaPressed]),
+    chartWidth: element("#ocean").getBoundingClientRect().width,
     selection: `${getSelection()}`,
   };
 }
@@ -55,7 +45,7 @@ function readControls() {
 // Wherever Reply is, and whatever takes its place, a second press changes nothing.
 async function expectDoubleIsSingle(tab, press) {
   const afterPresses = async (across, gap) => {
-    await tab.visit(birthday);
+    await openDelivered(tab, birthday);
     const [x, y] = await tab.run(pointOn, "Reply", across);
     await Promise.all([press(x, y, 1), sleep(gap)]);
 
@@ -81,7 +71,7 @@ await withTab(process.env.SITE, async (tab) => {
     for (const gap of [100, 250]) {
       console.log(`${width} by 800, ${gap} ms apart`);
       await tab.resize(width, 800);
-      await tab.visit(birthday);
+      await openDelivered(tab, birthday);
       const [x, y] = await tab.run(pointOn, "Reply");
       await Promise.all([tab.click(x, y), sleep(gap)]);
       await tab.click(x, y, 2);
@@ -102,7 +92,7 @@ await withTab(process.env.SITE, async (tab) => {
 
   // Save poster takes Reply's place, and a later click there works even with nothing typed.
   await tab.resize(1280, 800);
-  await tab.visit(birthday);
+  await openDelivered(tab, birthday);
   const spot = await tab.run(pointOn, "Reply");
   await tab.click(...spot);
   await tab.run(readForm);

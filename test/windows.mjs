@@ -2,15 +2,14 @@
 // Opens delivered cards in windows of every shape that's wider than it's tall, and checks what their
 // reader can see without scrolling, and that a finger can scroll to the rest.
 import assert from "node:assert/strict";
+import { birthday, openDelivered } from "./support/cards.mjs";
 import { withTab } from "./support/chromium.mjs";
+import { button, element, elements, nextFrame, overflowsSideways } from "./support/page.mjs";
 
 const named = (name) => ({ sender: name, recipient: name, message: "W".repeat(81) });
 const cards = {
   "no names": { message: "i" },
-  "a birthday": {
-    from: "europe", to: "oceania", sender: "Ana", recipient: "Grandma",
-    message: "Happy birthday Grandma, I miss you so much",
-  },
+  "a birthday": birthday,
   "all Ws": named("W".repeat(24)),
   "the widest characters": { ...named("⸻﷽".repeat(12)), isStretched: true },
 };
@@ -23,16 +22,12 @@ const windows = widths.flatMap((width) =>
 
 // The names of the parts that are wholly in the window, with nothing over them or cutting them off.
 async function partsShowing() {
-  do await new Promise(requestAnimationFrame);
-  while (!document.querySelector("#ocean"));
-
-  const button = (name) =>
-    [...document.querySelectorAll("button")].find((each) => each.textContent === name);
+  await nextFrame();
   const parts = {
-    "the chart": document.querySelector(".zoomable-frame"),
-    "the print": document.querySelector(".print"),
-    "the announcement": document.querySelector(".announcements"),
-    "the last caption": document.querySelector(".insets li:last-child p"),
+    "the chart": element(".zoomable-frame"),
+    "the print": element(".print"),
+    "the announcement": element(".announcements"),
+    "the last caption": element(".insets li:last-child p"),
     "Follow her": button("Follow her"),
     "Reply": button("Reply"),
   };
@@ -44,19 +39,15 @@ async function partsShowing() {
   });
 }
 
-const overflowsSideways = () =>
-  [...document.querySelectorAll("html, main")].some((each) => each.scrollWidth > each.clientWidth);
-
 // Some fonts draw a character as wide as ten letters, and this machine may have none of those.
 function stretchNames() {
-  for (const words of document.querySelectorAll(".dedication, .announcements")) {
+  for (const words of elements(".dedication, .announcements")) {
     words.style.letterSpacing = "8em";
   }
 }
 
 async function open(tab, { isStretched, ...card }) {
-  await tab.visit(`/?${new URLSearchParams({ view: "card", ...card })}`);
-  await tab.run(partsShowing);
+  await openDelivered(tab, card);
   if (isStretched) await tab.run(stretchNames);
 }
 

@@ -6,6 +6,7 @@ import { rm } from "node:fs/promises";
 import { createServer } from "node:http";
 import { tmpdir } from "node:os";
 import { delimiter, extname, join } from "node:path";
+import * as pageHelpers from "./page.mjs";
 
 const timeLimit = 240_000;
 const contentTypes = { ".html": "text/html", ".js": "text/javascript", ".css": "text/css" };
@@ -61,21 +62,32 @@ async function openTab({ send, heard }, origin, downloadPath) {
   const saving = { behavior: "allow", downloadPath, eventsEnabled: true };
   await send("Browser.setDownloadBehavior", saving);
 
+  async function evaluate(expression) {
+    const options = { expression, awaitPromise: true, returnByValue: true, userGesture: true };
+    const { result, exceptionDetails } = await send("Runtime.evaluate", options, sessionId);
+    if (exceptionDetails) throw new Error(exceptionDetails.exception.description);
+    return result.value;
+  }
+
+  // Gives the present page each function that a module exports, under the same name.
+  async function define(module) {
+    const members = Object.entries(module).map(([name, code]) => `${name}: ${code}`);
+    await evaluate(`void Object.assign(globalThis, { ${members.join(", ")} })`);
+  }
+
   return {
+    define,
+
     async visit(address) {
       const loaded = once(heard, "Page.loadEventFired");
       await send("Page.navigate", { url: new URL(address, origin).href }, sessionId);
       await loaded;
+      await define(pageHelpers);
     },
 
-    // Runs a function in the page, where it can use only its arguments and the page's own names.
-    async run(code, ...values) {
-      const expression = `(${code})(...${JSON.stringify(values)})`;
-      const options = { expression, awaitPromise: true, returnByValue: true, userGesture: true };
-      const { result, exceptionDetails } = await send("Runtime.evaluate", options, sessionId);
-      if (exceptionDetails) throw new Error(exceptionDetails.exception.description);
-      return result.value;
-    },
+    // Runs a function in the page, where it can use only its arguments, the page's own names and
+    // those that have been defined there.
+    run: (code, ...values) => evaluate(`(${code})(...${JSON.stringify(values)})`),
 
     async reduceMotion() {
       const features = [{ name: "prefers-reduced-motion", value: "reduce" }];
