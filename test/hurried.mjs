@@ -3,7 +3,10 @@
 import assert from "node:assert/strict";
 import { birthday, openPoster } from "./support/cards.mjs";
 import { withTab } from "./support/chromium.mjs";
-import { watchPoster } from "./support/watching.mjs";
+import {
+  drift, firstAndLastScenes, journeyAt, loopDrift, loopLength, playsUnasked, sideshowsAt,
+  stillPicture, watchHands,
+} from "./support/watching.mjs";
 
 // Each has the time at which she gets to the end of the bars when she's hurried, and both loops.
 const cards = [
@@ -25,28 +28,39 @@ const sideshowTimes = [0, 1730, 4410, 11_020];
 function assertAlike(frames, others, tolerance, what) {
   for (const [i, frame] of frames.entries()) {
     assert.equal(frame.length, others[i].length);
-    const drift = frame.reduce((most, x, at) => Math.max(most, Math.abs(x - others[i][at])), 0);
-    assert.ok(drift <= tolerance, `${what} is ${drift} off at moment ${i}`);
+    const off = drift(frame, others[i]);
+    assert.ok(off <= tolerance, `${what} is ${off} off at moment ${i}`);
   }
 }
+
+// What the two posters are compared by. The open one's crossing takes this long.
+const measure = async (tab, crossing) => ({
+  length: await tab.run(loopLength),
+  scenes: await tab.run(firstAndLastScenes),
+  journeys: await tab.run(journeyAt, moments(crossing)),
+  shows: await tab.run(sideshowsAt, sideshowTimes),
+  picture: await tab.run(stillPicture),
+});
 
 await withTab(process.env.SITE, async (tab) => {
   for (const [from, to, message, ending, loops] of cards) {
     console.log(`${from} to ${to}: ${message}`);
     const card = { ...birthday, from, to, message };
     await openPoster(tab, card);
-    const ordinary = await tab.run(watchPoster, moments(4 * (ending - 1000)), sideshowTimes);
+    const ordinary = await measure(tab, 4 * (ending - 1000));
+
     await openPoster(tab, card, { isHurried: true });
-    const hurried = await tab.run(watchPoster, moments(ending - 1000), sideshowTimes);
+    assert.ok(await tab.run(playsUnasked));
+    const { lettingGo, strayPaint } = await tab.run(watchHands);
+    assert.deepEqual(lettingGo, [], "she has no hand on a rung");
+    assert.deepEqual(strayPaint, [], "a stroke is coloured out of her reach");
+    const offLoop = await tab.run(loopDrift);
+    assert.ok(offLoop < 0.05, `a later loop is ${offLoop} off the first`);
 
+    const hurried = await measure(tab, ending - 1000);
     assert.deepEqual([ordinary.length, hurried.length], loops);
-    assert.ok(hurried.playsUnasked);
-    assert.deepEqual(hurried.lettingGo, [], "she has no hand on a rung");
-    assert.deepEqual(hurried.strayPaint, [], "a stroke is coloured out of her reach");
-    assert.deepEqual([hurried.start, hurried.end], [ordinary.start, ordinary.end]);
-    assert.ok(hurried.end.paint.every((part) => part === 1), "a stroke isn't coloured");
-    assert.ok(hurried.loopDrift < 0.05, `a later loop is ${hurried.loopDrift} off the first`);
-
+    assert.deepEqual(hurried.scenes, ordinary.scenes);
+    assert.ok(hurried.scenes[1].paint.every((part) => part === 1), "a stroke isn't coloured");
     assertAlike(hurried.journeys, ordinary.journeys, 0.05, "her journey");
     assertAlike(hurried.shows, ordinary.shows, 0, "the whale or an inset");
     assertAlike([hurried.picture], [ordinary.picture], 0, "the still picture");

@@ -3,7 +3,9 @@
 import assert from "node:assert/strict";
 import { openPoster } from "./support/cards.mjs";
 import { withTab } from "./support/chromium.mjs";
-import { watchPoster } from "./support/watching.mjs";
+import {
+  firstAndLastScenes, loopDrift, playsUnasked, stillDrift, watchHands,
+} from "./support/watching.mjs";
 
 // The gate that she's holding is 0 for the near one, 1 for the far one, and -1 for neither.
 const waiting = { gate: 0, hasCoat: true, hasVest: false };
@@ -24,16 +26,20 @@ await withTab(process.env.SITE, async (tab) => {
   for (const [from, to, message, ending] of cards) {
     console.log(`${from} to ${to}: ${message}`);
     await openPoster(tab, { from, to, message, sender: "Zoë O'Neil", recipient: `<b>&"李"</b>` });
+    assert.ok(await tab.run(playsUnasked));
 
-    const seen = await tab.run(watchPoster);
-    const strokes = seen.start.paint;
-    assert.ok(seen.playsUnasked);
-    assert.deepEqual(seen.lettingGo, [], "she has no hand on a rung");
-    assert.deepEqual(seen.strayPaint, [], "a stroke is coloured out of her reach");
-    assert.equal(seen.paintings > 0, message !== "");
-    assert.deepEqual(seen.start, { ...waiting, paint: strokes.map(() => 0) });
-    assert.deepEqual(seen.end, { ...ending, paint: strokes.map(() => 1) });
-    assert.ok(seen.loopDrift < 0.05, `a later loop is ${seen.loopDrift} off the first`);
-    assert.ok(seen.stillDrift < 0.05, `the still picture is ${seen.stillDrift} off its frame`);
+    const { lettingGo, strayPaint, paintings } = await tab.run(watchHands);
+    assert.deepEqual(lettingGo, [], "she has no hand on a rung");
+    assert.deepEqual(strayPaint, [], "a stroke is coloured out of her reach");
+    assert.equal(paintings > 0, message !== "");
+
+    const [start, end] = await tab.run(firstAndLastScenes);
+    assert.deepEqual(start, { ...waiting, paint: start.paint.map(() => 0) });
+    assert.deepEqual(end, { ...ending, paint: start.paint.map(() => 1) });
+
+    const offLoop = await tab.run(loopDrift);
+    assert.ok(offLoop < 0.05, `a later loop is ${offLoop} off the first`);
+    const offFrame = await tab.run(stillDrift);
+    assert.ok(offFrame < 0.05, `the still picture is ${offFrame} off its frame`);
   }
 });
