@@ -94,6 +94,11 @@ async function openTab({ send, heard }, origin, downloadPath) {
       await send("Emulation.setEmulatedMedia", { features }, sessionId);
     },
 
+    async refuseClipboard() {
+      const permission = { name: "clipboard-write" };
+      await send("Browser.setPermission", { permission, setting: "denied", origin });
+    },
+
     async resize(width, height) {
       const screen = { width, height, deviceScaleFactor: 1, mobile: false };
       await send("Emulation.setDeviceMetricsOverride", screen, sessionId);
