@@ -2,15 +2,15 @@
 // words that it will end with, and nothing below it moves.
 import ./announcements
 import ./card
-import ./rules/journey { Stage }
+import ./rules/journey { Stage, ending }
 import ./rules/message { cut_notice }
 
 pub view Dedication() {
-  live ending: Stage = if card.missing == 0 { :arrived } else { :dangling }
+  live last_words = announcement(ending(card.course))
 
   <div class="greeting">
     <h2 class="dedication">{card.names.dedication()}</h2>
-    <div class="announcements reserved" role="status" data-room={announcement(@ending)}>
+    <div class="announcements reserved" role="status" data-room={@last_words}>
       <p>{announcement(card.stage)}</p>
     </div>
   </div>

@@ -2,7 +2,7 @@
 import ../rules/course { Course, arrival_gate, gate_height }
 import ../rules/crossing { Crossing }
 import ../rules/geometry { Area, Point, ease, point }
-import ../rules/journey { swing_time }
+import ../rules/journey { ending, swing_time }
 import ../rules/pose { Pose }
 import ./passenger { Manner }
 import ./shores
@@ -20,7 +20,7 @@ pub table Inset | caption: Str {
 }
 
 pub fn insets(course: Course) -> List<Inset> {
-  [:close_up, :passing_whale, if course.reaches_land() { :coat } else { :life_vest }]
+  [:close_up, :passing_whale, if ending(course) == :arrived { :coat } else { :life_vest }]
 }
 
 // The close-up is only a backdrop, since it shows the bars themselves.

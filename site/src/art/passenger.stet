@@ -1,7 +1,7 @@
 // The passenger. Her parts are drawn facing right, and are measured from her shoulder.
 import ../rules/course { Course }
 import ../rules/geometry { Point, ease, pi, point, rotated }
-import ../rules/journey { Position, duration }
+import ../rules/journey { Position }
 import ../rules/pose { Arm, Pose }
 import ./sprite {
   Ink, Shape, Sprite, circle, ellipse, flat, line, number, outlined, polyline, tube,
@@ -53,9 +53,14 @@ pub data Manner {
 
 pub fn Manner.new(course: Course, position: Position) -> Manner {
   rested = F64(position.rested)
-  if position.progress < duration(course) or course.legs.is_empty() { return Manner {} }
-  if course.reaches_land() { return Manner.ashore(rested) }
-  Manner { vest: ease((rested - 1000.0) / 300.0), vest_air: ease((rested - 2200.0) / 300.0) }
+  match position.stage(course) {
+    :waiting | :swinging => Manner {}
+    :dangling => Manner {
+      vest: ease((rested - 1000.0) / 300.0),
+      vest_air: ease((rested - 2200.0) / 300.0),
+    }
+    :arrived => Manner.ashore(rested)
+  }
 }
 
 pub fn Manner.ashore(time: F64) -> Manner { Manner { coat_off: ease((time - 900.0) / 900.0) } }

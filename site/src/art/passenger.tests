@@ -1,5 +1,6 @@
 import random
 import ../rules/route { sample_chart, sample_message }
+import ../rules/journey { duration }
 import ../rules/trip { Trip }
 import ../rules/geometry { distance }
 import ./tracing { lines_of, rung_middles }

@@ -2,7 +2,7 @@
 import ../rules/course { Course, arrival_gate, departure_gate, gate_height }
 import ../rules/crossing { Crossing }
 import ../rules/geometry { ease, point }
-import ../rules/journey { Position, duration }
+import ../rules/journey { Position }
 import ./sprite { Ink, Shape, Sprite, circle, ellipse, flat, line, outlined, tube }
 
 const gate: List<Shape> = tube(
@@ -52,11 +52,7 @@ pub fn gates(crossing: Crossing) -> List<Sprite> {
 
 // How long ago she arrived, which is 0 if she hasn't.
 pub fn time_ashore(course: Course, position: Position) -> F64 {
-  if course.reaches_land() and position.progress == duration(course) {
-    F64(position.rested)
-  } else {
-    0.0
-  }
+  if position.stage(course) == :arrived { F64(position.rested) } else { 0.0 }
 }
 
 // The greeter holds out an arm once she has arrived.

@@ -7,6 +7,7 @@ import ../rules/chart { Chart }
 import ../rules/course { Course }
 import ../rules/crossing { Crossing }
 import ../rules/geometry { Area, point }
+import ../rules/journey { ending }
 import ../rules/message { Message, cut_notice }
 import ../rules/names { Names }
 import ./lettering
@@ -19,8 +20,8 @@ const dedication_room = Area { left: 50, top: 334, width: 1100, height: 80 }
 const main_panel = Area { left: 50, top: 510, width: 1100, height: 1100.0 / map.aspect }
 
 pub fn file_name(crossing: Crossing, pace: Pace) -> Text {
-  ending = if pace == :hurried { "-hurried.svg" } else { ".svg" }
-  "in-the-event-of-ocean-{crossing.from.name}-to-{crossing.to.name}{ending}".replace("_", "-")
+  suffix = if pace == :hurried { "-hurried.svg" } else { ".svg" }
+  "in-the-event-of-ocean-{crossing.from.name}-to-{crossing.to.name}{suffix}".replace("_", "-")
 }
 
 pub fn markup(crossing: Crossing, message: Message, names: Names, pace: Pace = :usual) -> Text {
@@ -31,7 +32,7 @@ pub fn markup(crossing: Crossing, message: Message, names: Names, pace: Pace = :
 
   var content =
     element("title", [], content: svg.escaped("In the Event of Ocean: {message.text()}"))
-  content.add(svg.still([heading(), dedication(names), footer(crossing, message)]))
+  content.add(svg.still([heading(), dedication(names), footer(crossing, message, course)]))
   content.add(svg.still(continents(crossing)))
   content.add(panel(main_panel, frame, reel.ocean(chart, course, frame, missing, pace)))
   for i, inset in demonstrations.insets(course) {
@@ -100,11 +101,11 @@ fn continents(crossing: Crossing) -> List<Sprite> {
   ]
 }
 
-fn footer(crossing: Crossing, message: Message) -> Sprite {
+fn footer(crossing: Crossing, message: Message, course: Course) -> Sprite {
   tally = "{crossing.letters_needed()} letters required. {message.letters.size} supplied."
   verdict = if message.is_cut_short {
     cut_notice
-  } else if crossing.letters_missing(message.letters.size) == 0 {
+  } else if ending(course) == :arrived {
     "You are expected."
   } else {
     "Remain calm."

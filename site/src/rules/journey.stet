@@ -23,6 +23,26 @@ pub fn Position.hold(self) -> Int { @progress / swing_time }
 
 pub fn duration(course: Course) -> Int { (course.holds.size - 1) * swing_time }
 
+pub type Stage = waiting | swinging | dangling | arrived
+
+// Which of its two endings a message gets. An empty one counts as too short, though she never sets
+// out on it.
+pub fn ending(course: Course) -> Stage {
+  if course.reaches_land() { :arrived } else { :dangling }
+}
+
+// Whatever depends on her having arrived, or on her dangling, asks this.
+pub fn Position.stage(self, course: Course) -> Stage {
+  require 0 <= @progress <= duration(course)
+
+  claim (result == :arrived) == (course.reaches_land() and @hold() == course.holds.size - 1)
+  claim (result == :dangling)
+    == (not course.reaches_land() and course.legs.size > 0 and @hold() == course.holds.size - 1)
+
+  if @progress < duration(course) { return :swinging }
+  if ending(course) == :dangling and course.legs.is_empty() { :waiting } else { ending(course) }
+}
+
 // How much of a bar her leading hand has passed, from 0 to 1.
 pub fn part_crossed(bar: Bar, progress: Int) -> F64 {
   time = progress - bar.first_hold * swing_time
@@ -241,28 +261,6 @@ pub fn Journey.finish(edit self) {
 // How far out of the sea a hold is, from 0 to 1.
 pub fn Journey.height_of(self, hold: Int) -> F64 {
   1.0 - F64((@risen_at[hold] - @clock).clamp(0, rise_time)) / F64(rise_time)
-}
-
-pub type Stage = waiting | swinging | dangling | arrived
-
-pub fn Journey.stage(self, course: Course) -> Stage {
-  require @risen_at.size == course.holds.size
-
-  claim (result == :arrived)
-    == (course.reaches_land() and @position.hold() == course.holds.size - 1)
-  claim (result == :dangling)
-    == (not course.reaches_land()
-      and course.legs.size > 0
-      and @position.hold() == course.holds.size - 1)
-
-  if not @is_at_end() { return :swinging }
-  if course.reaches_land() {
-    :arrived
-  } else if course.legs.is_empty() {
-    :waiting
-  } else {
-    :dangling
-  }
 }
 
 fn Journey.end(self) -> Int { (@risen_at.size - 1) * swing_time }

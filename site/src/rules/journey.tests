@@ -8,7 +8,7 @@ fn after_seconds(course: Course, seconds: Int) -> Journey {
 
 fn outcome(typed: Str) -> Stage {
   course = across_atlantic(typed)
-  after_seconds(course, 120).stage(course)
+  after_seconds(course, 120).position.stage(course)
 }
 
 expect outcome("") == :waiting
@@ -16,6 +16,9 @@ expect outcome("hi") == :dangling
 expect outcome("see you in may") == :dangling
 expect outcome("see you in june") == :arrived
 expect outcome("see you in june, or perhaps july") == :arrived
+
+expect ending(across_atlantic(each("", "hi", "see you in may"))) == :dangling
+expect ending(across_atlantic("see you in june")) == :arrived
 
 test "she waits at the gate until the first letter is up" {
   var journey = Journey(across_atlantic("hi"))

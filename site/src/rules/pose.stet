@@ -71,7 +71,7 @@ pub fn Pose.standing(near_hand: Point, far_hand: Point) -> Pose {
 
 // Left dangling, she swings gently. At a gate, her feet are on the ground.
 fn sway(course: Course, position: Position) -> F64 {
-  if position.progress == 0 or course.reaches_land() { return 0.0 }
+  if position.stage(course) != :dangling { return 0.0 }
   (F64(max(position.rested - settle_time, 0)) / 450.0).sin() * 5.0
 }
 

@@ -106,7 +106,7 @@ pub fn Trip.stage(self) -> Stage {
       and @course.legs.size > 0
       and @journey.position.progress == duration(@course))
 
-  @journey.stage(@course)
+  @journey.position.stage(@course)
 }
 
 pub fn Trip.pose(self) -> Pose {
