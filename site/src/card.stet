@@ -4,8 +4,9 @@ import ./address
 import ./art/map
 import ./art/sprite { loop_time, still_time }
 import ./rules/crossing { Crossing }
-import ./rules/journey { hurried_pace, swing_time }
+import ./rules/journey { swing_time }
 import ./rules/names { Name, Names }
+import ./rules/pace { Pace }
 import ./rules/trip { Trip }
 
 var trip = Trip(address.crossing(), address.typed())
@@ -37,9 +38,7 @@ pub live stage = @trip.stage()
 pub live pose = @trip.pose()
 
 pub var is_paused = false
-pub var is_hurrying = false
-
-live pace: u8 = if @is_paused { 0 } else if @is_hurrying { hurried_pace } else { 1 }
+pub var pace = Pace.usual
 
 // Someone who has asked for less motion is shown how each journey ends, until they press Play.
 var shows_ending = false
@@ -74,7 +73,9 @@ pub fn toggle_pause() {
   @shows_ending = false
 }
 
-pub fn toggle_hurry() { @is_hurrying = not @is_hurrying }
+pub fn toggle_hurry() {
+  @pace = if @pace == :usual { :hurried } else { :usual }
+}
 
 pub fn move_to(rung: Int) { @trip.move_to(rung * swing_time) }
 
@@ -93,7 +94,7 @@ task open_card {
   restart on address.is_delivered()
 
   if @is_delivered != address.is_delivered() { change_card() }
-  @is_hurrying = false
+  @pace = :usual
   @is_paused = prefers_reduced_motion()
   @shows_ending = @is_paused
   if @shows_ending { @loop_clock = still_time }
@@ -134,7 +135,7 @@ task keep_time {
     // A hidden tab gets no frames, and she shouldn't leap ahead when it comes back.
     elapsed = u16((now.round() - last_frame.round()).to_int_clamped(0, 250))
     last_frame = now
-    @trip.advance(elapsed, @pace)
+    @trip.advance(elapsed, if @is_paused { none } else { @pace })
     if not @is_paused { @loop_clock = (@loop_clock + elapsed) % loop_time }
   }
 }

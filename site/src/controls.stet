@@ -5,12 +5,12 @@ import ./address
 import ./card
 import ./ocean
 import ./poster/poster
-import ./poster/schedule { Pace }
 import ./reply { Reply }
+import ./rules/pace { Pace }
 
 fn save_poster() {
   // Nothing that its reader does may change a delivered card, and that includes its poster.
-  pace: Pace = if card.is_hurrying and not card.is_delivered { :hurried } else { :usual }
+  pace: Pace = if card.is_delivered { :usual } else { card.pace }
   markup = poster.markup(card.crossing, card.reading.message, card.names, pace: pace)
   Files.download(Files.from_bytes(poster.file_name(card.crossing, pace), "image/svg+xml", markup))
 
@@ -47,7 +47,7 @@ pub view Controls() {
     <button class="icon" aria-label="Start again" on.click={card.start_again()}>
       <Icon name={icons.rotate_ccw}/>
     </button>
-    <button aria-pressed={card.is_hurrying} on.click={card.toggle_hurry()}>
+    <button aria-pressed={card.pace == :hurried} on.click={card.toggle_hurry()}>
       <Icon name={icons.fast_forward}/>"Hurry, calmly"
     </button>
     <button aria-pressed={ocean.is_following} on.click={ocean.toggle_following()}>

@@ -1,6 +1,7 @@
 import random
 import ../rules/route { sample_chart, sample_message }
 import ../rules/journey { duration }
+import ../rules/pace { Pace }
 import ../rules/trip { Trip }
 import ../rules/geometry { distance }
 import ./tracing { lines_of, rung_middles }
@@ -34,6 +35,8 @@ fn expect_grip(trip: Trip) {
   }
 }
 
+const paces: List<Pace?> = [none, :usual, :hurried]
+
 test "a drawn hand is on a drawn rung, through any edits, waits and moves" (seed: u32) {
   set_time_limit(120s)
   var dice = random.new(seed), trip = Trip(sample_chart(seed).crossing, sample_message(seed).text())
@@ -48,7 +51,7 @@ test "a drawn hand is on a drawn rung, through any edits, waits and moves" (seed
       3 => trip.write(left + sample_message(u32(dice.below(1000))).text())
       4 => trip.move_to(dice.below(duration(trip.course) + 1))
       5 => trip.finish()
-      else => trip.advance(u16(dice.below(700)), u8(dice.below(5)))
+      else => trip.advance(u16(dice.below(700)), paces[dice.below(paces.size)])
     }
 
     expect_grip(trip)

@@ -10,9 +10,9 @@ import ../rules/geometry { Area, point }
 import ../rules/journey { ending }
 import ../rules/message { Message, cut_notice }
 import ../rules/names { Names }
+import ../rules/pace { Pace }
 import ./lettering
 import ./reel
-import ./schedule { Pace }
 import ./svg { element }
 
 const sheet = Area { left: 0, top: 0, width: 1200, height: 1580 }

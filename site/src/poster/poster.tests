@@ -4,6 +4,7 @@ import ../rules/alphabet { every_letter }
 import ../rules/course { across_atlantic }
 import ../rules/crossing { atlantic, every_crossing }
 import ../rules/names { named }
+import ./schedule
 
 // Every value that an attribute has in this markup.
 fn attributes(text: Str, name: Str) -> List<Str> {

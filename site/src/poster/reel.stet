@@ -11,9 +11,10 @@ import ../rules/chart { Chart }
 import ../rules/course { Course }
 import ../rules/geometry { Area }
 import ../rules/journey { Position }
+import ../rules/pace { Pace }
 import ../rules/pose { Pose }
 import ./schedule {
-  Pace, frame_times, position_at, running_time, short_frame_times, short_loop_time, still_position,
+  frame_times, position_at, running_time, short_frame_times, short_loop_time, still_position,
   time_of,
 }
 import ./svg { element }

@@ -2,13 +2,9 @@
 // end. These times are in microseconds, since a hurried swing takes 62.5 ms.
 import ../art/sprite { loop_time }
 import ../rules/course { Course }
-import ../rules/journey { Position, duration, hurried_pace, settle_time, swing_time }
+import ../rules/journey { Position, duration, settle_time, swing_time }
+import ../rules/pace { Pace }
 import ./svg { millisecond }
-
-pub table Pace | speed: Int {
-  usual        | 1
-  hurried      | hurried_pace
-}
 
 pub const short_loop_time = loop_time * millisecond
 const opening_pause = 1000 * millisecond

@@ -1,11 +1,9 @@
 // How far she has got, and which rungs have come up out of the sea. Times are in milliseconds.
 import ./course { Bar, Course, hold_after }
+import ./pace { Pace, times_as_fast }
 
 pub const swing_time = 250
 pub const rise_time = 600
-
-// How many times as fast she goes when she's hurried, on the page or in a poster.
-pub const hurried_pace = 4
 
 // How long she takes to lower her free hand at the end of the bars, or to raise it again.
 pub const settle_time = 400
@@ -224,21 +222,22 @@ pub fn Journey.move_to(edit self, progress: Int) {
   @position = Position { progress: min(max(progress, 0), (in_place - 1) * swing_time) }
 }
 
-// Lets time pass. At a pace of 0 the letters go on rising, but she keeps still.
-pub fn Journey.advance(edit self, elapsed: u16, pace: u8) {
+// Lets time pass. With no pace the letters go on rising, but she keeps still.
+pub fn Journey.advance(edit self, elapsed: u16, pace: Pace?) {
+  spec stride = elapsed * times_as_fast(pace)
   claim @risen_at == old @risen_at and @clock == old @clock + elapsed
-  claim old @position.progress <= @position.progress <= old @position.progress + elapsed * pace
+  claim old @position.progress <= @position.progress <= old @position.progress + stride
   claim if old @position.progress < @end() {
-    @position.rested == max(old @position.rested - elapsed * pace, 0)
+    @position.rested == max(old @position.rested - stride, 0)
   }
 
   // Once the letters are up and her hand is ready, only the end of the bars stops her.
   claim if @is_built() and old @position.rested == 0 {
-    @position.progress == min(old @position.progress + elapsed * pace, @end())
+    @position.progress == min(old @position.progress + stride, @end())
   }
 
   @clock += elapsed
-  step = Int(elapsed) * pace
+  step = Int(elapsed) * (pace?.speed else 0)
   if @is_at_end() {
     @position.rested += min(step, elapsed)
   } else if @position.rested > 0 {

@@ -2,7 +2,7 @@ import ./course { across_atlantic }
 
 fn after_seconds(course: Course, seconds: Int) -> Journey {
   var journey = Journey(course)
-  for _ in 0..seconds * 20 { journey.advance(50, 1) }
+  for _ in 0..seconds * 20 { journey.advance(50, :usual) }
   journey
 }
 
@@ -22,10 +22,10 @@ expect ending(across_atlantic("see you in june")) == :arrived
 
 test "she waits at the gate until the first letter is up" {
   var journey = Journey(across_atlantic("hi"))
-  journey.advance(450, 1)
-  journey.advance(149, 4)
+  journey.advance(450, :usual)
+  journey.advance(149, :hurried)
   expect journey.position.progress == 0 and journey.height_of(1) < 1.0
-  journey.advance(1, 4)
+  journey.advance(1, :hurried)
   expect journey.position.progress == 4 and journey.height_of(1) == 1.0
 }
 

@@ -7,6 +7,7 @@ import ./journey {
   Journey, Stage, duration, is_carried_over, reached_letters_are_up, time_to_cross,
 }
 import ./message { Reading, read_typing, without_spaces }
+import ./pace { Pace, times_as_fast }
 import ./pose { Pose }
 
 pub type Trip {
@@ -60,15 +61,15 @@ pub fn Trip.start_again(edit self) {
   @journey = Journey(@course)
 }
 
-pub fn Trip.advance(edit self, elapsed: u16, pace: u8) {
+pub fn Trip.advance(edit self, elapsed: u16, pace: Pace?) {
+  spec stride = elapsed * times_as_fast(pace)
   claim @has_bars_of(old self) and @journey.clock == old @journey.clock + elapsed
   claim if old @journey.position.progress < duration(@course) {
-    @journey.position.rested == max(old @journey.position.rested - elapsed * pace, 0)
+    @journey.position.rested == max(old @journey.position.rested - stride, 0)
   }
 
   claim if @journey.is_built() and old @journey.position.rested == 0 {
-    @journey.position.progress
-      == min(old @journey.position.progress + elapsed * pace, duration(@course))
+    @journey.position.progress == min(old @journey.position.progress + stride, duration(@course))
   }
 
   @journey.advance(elapsed, pace)
