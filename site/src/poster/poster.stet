@@ -13,6 +13,7 @@ import ../rules/names { Names }
 import ../rules/pace { Pace }
 import ./lettering
 import ./reel
+import ./schedule { Schedule }
 import ./svg { element }
 
 const sheet = Area { left: 0, top: 0, width: 1200, height: 1580 }
@@ -27,6 +28,7 @@ pub fn file_name(crossing: Crossing, pace: Pace) -> Text {
 pub fn markup(crossing: Crossing, message: Message, names: Names, pace: Pace = :usual) -> Text {
   chart = Chart(crossing)
   course = Course(chart, message)
+  schedule = Schedule { course, pace }
   frame = map.framing(chart, course)
   missing = crossing.letters_missing(message.letters.size)
 
@@ -34,10 +36,10 @@ pub fn markup(crossing: Crossing, message: Message, names: Names, pace: Pace = :
     element("title", [], content: svg.escaped("In the Event of Ocean: {message.text()}"))
   content.add(svg.still([heading(), dedication(names), footer(crossing, message, course)]))
   content.add(svg.still(continents(crossing)))
-  content.add(panel(main_panel, frame, reel.ocean(chart, course, frame, missing, pace)))
+  content.add(panel(main_panel, frame, reel.ocean(chart, schedule, frame, missing)))
   for i, inset in demonstrations.insets(course) {
     area = Area { left: 50.0 + F64(i) * 374.0, top: 1192, width: 352, height: 176 }
-    content.add(panel(area, inset_area, reel.demonstration(inset, chart, course, pace)))
+    content.add(panel(area, inset_area, reel.demonstration(inset, chart, schedule)))
     content.add(svg.still([caption(i + 1, inset, area)]))
   }
 

@@ -4,7 +4,6 @@ import ../rules/alphabet { every_letter }
 import ../rules/course { across_atlantic }
 import ../rules/crossing { atlantic, every_crossing }
 import ../rules/names { named }
-import ./schedule
 
 // Every value that an attribute has in this markup.
 fn attributes(text: Str, name: Str) -> List<Str> {
@@ -29,7 +28,7 @@ test "a hand stays on each rung in turn, for the whole of its swing" {
   (pace, swing) = each((Pace.usual, 500), (Pace.hurried, 125))
   for typed in ["hi", "I am bringing the good biscuits"] {
     course = across_atlantic(typed)
-    end = schedule.running_time(course, pace) / 500
+    end = Schedule { course, pace }.running_time() / 500
     text = markup(atlantic(), Message(typed), Names {}, pace: pace)
     hands = tracks(text, "hand", end)
     for i, rung in course.holds {

@@ -5,17 +5,19 @@ import ../rules/message { Message }
 
 // When she gets to the end of the bars, and how long the loop is, in seconds.
 fn ending_and_loop(course: Course, pace: Pace) -> (F64, F64) {
-  ending = frame_times(course, pace)
-      .first_where(time => position_at(course, pace, time).progress == duration(course))
+  schedule = Schedule { course, pace }
+  ending = schedule.frame_times()
+      .first_where(time => schedule.position_at(time).progress == duration(course))
     else panic("she gets to the end")
-  (F64(ending) / 1e6, F64(running_time(course, pace)) / 1e6)
+  (F64(ending) / 1e6, F64(schedule.running_time()) / 1e6)
 }
 
 test "hurried, the birthday greeting sets out at 1 s, arrives at 25.125 s and loops in 36 s" {
   message = Message("Happy birthday Grandma, I miss you so much")
   course = Course(Chart(Crossing(:europe, :oceania)), message)
-  expect position_at(course, :hurried, 1_000_000) == Position { progress: 0 }
-  expect position_at(course, :hurried, 1_001_000) == Position { progress: 4 }
+  hurried = Schedule { course, pace: :hurried }
+  expect hurried.position_at(1_000_000) == Position { progress: 0 }
+  expect hurried.position_at(1_001_000) == Position { progress: 4 }
   expect ending_and_loop(course, :hurried) == (25.125, 36.0)
   expect ending_and_loop(course, :usual) == (97.5, 108.0)
 }
@@ -33,8 +35,9 @@ test "each loop is the shortest multiple of 6 s that has room for both pauses" {
 test "until she has rested for 5 s, a hurried poster has the ordinary one's frames" {
   course = across_atlantic(each("", "i", "hi", "see you in june"))
   [usual, hurried] = Pace.all.map(pace => {
-    frame_times(course, pace)
-      .map(time => position_at(course, pace, time))
+    schedule = Schedule { course, pace }
+    schedule.frame_times()
+      .map(time => schedule.position_at(time))
       .filter(position => position.rested <= 5000)
   }) else panic("there are two paces")
 
