@@ -2,11 +2,12 @@
 import router
 import ./address
 import ./art/map
-import ./art/sprite { loop_time, still_time }
+import ./art/short_loop
 import ./rules/crossing { Crossing }
 import ./rules/journey { swing_time }
 import ./rules/names { Name, Names }
 import ./rules/pace { Pace }
+import ./rules/time_units { Milliseconds }
 import ./rules/trip { Trip }
 
 var trip = Trip(address.crossing(), address.typed())
@@ -28,8 +29,8 @@ pub var typed_recipient = address.names().recipient.text()
 pub live names = Names { sender: Name(@typed_sender), recipient: Name(@typed_recipient) }
 
 // The whale and the demonstrations go round a short loop, whatever she's doing.
-var loop_clock = 0
-pub live phase = F64(@loop_clock) / F64(loop_time)
+var loop_clock: Milliseconds = 0
+pub live phase = short_loop.phase_at(@loop_clock)
 
 pub live position = @trip.journey.position
 pub live hold = @position.hold()
@@ -97,7 +98,7 @@ task open_card {
   @pace = :usual
   @is_paused = prefers_reduced_motion()
   @shows_ending = @is_paused
-  if @shows_ending { @loop_clock = still_time }
+  if @shows_ending { @loop_clock = short_loop.still_time }
   embark()
 }
 
@@ -133,9 +134,9 @@ task keep_time {
     now = await Window.next_frame()
 
     // A hidden tab gets no frames, and she shouldn't leap ahead when it comes back.
-    elapsed = u16((now.round() - last_frame.round()).to_int_clamped(0, 250))
+    elapsed = Milliseconds((now.round() - last_frame.round()).to_int_clamped(0, 250))
     last_frame = now
     @trip.advance(elapsed, if @is_paused { none } else { @pace })
-    if not @is_paused { @loop_clock = (@loop_clock + elapsed) % loop_time }
+    if not @is_paused { @loop_clock = (@loop_clock + elapsed) % short_loop.length }
   }
 }

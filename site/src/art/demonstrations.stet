@@ -4,6 +4,7 @@ import ../rules/crossing { Crossing }
 import ../rules/geometry { Area, Point, ease, point }
 import ../rules/journey { ending, swing_time }
 import ../rules/pose { Pose }
+import ../rules/time_units { Milliseconds }
 import ./passenger { Manner }
 import ./shores
 import ./signs { arrow }
@@ -37,7 +38,7 @@ pub fn sprites(inset: Inset, crossing: Crossing, phase: F64) -> List<Sprite> {
 pub const close_up_scale = 0.8
 
 // How far the close-up shifts the bars. It aims at an average of the rungs near her, and so glides.
-pub fn close_up_shift(course: Course, progress: Int) -> Point {
+pub fn close_up_shift(course: Course, progress: Milliseconds) -> Point {
   var sum = point(0, 0)
   for hold in progress / swing_time - 2..=progress / swing_time + 3 {
     weight = 3.0 - (F64(hold) - F64(progress) / F64(swing_time)).abs()

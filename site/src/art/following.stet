@@ -4,6 +4,7 @@ import ../rules/alphabet { letter_height }
 import ../rules/course { Course }
 import ../rules/geometry { Area, Point, pi, point }
 import ../rules/journey { swing_time }
+import ../rules/time_units { Milliseconds }
 import ./map
 
 // How tall a letter is, in pixels, when it's too small to read and when she's followed.
@@ -26,7 +27,7 @@ pub fn has_small_letters(frame: Area, chart_pixels: F64) -> Bool {
   letter_height * chart_pixels / frame.width < small_letter
 }
 
-pub fn in_view(course: Course, frame: Area, progress: Int, chart_pixels: F64) -> Area {
+pub fn in_view(course: Course, frame: Area, progress: Milliseconds, chart_pixels: F64) -> Area {
   width = (chart_pixels * letter_height / followed_letter).clamp(narrowest, widest)
   height = width / map.aspect
 
@@ -38,7 +39,7 @@ pub fn in_view(course: Course, frame: Area, progress: Int, chart_pixels: F64) ->
 }
 
 // Each hold's weight fades in and out along a cosine, and so the average has no jolts.
-fn average_hold(course: Course, progress: Int) -> Point {
+fn average_hold(course: Course, progress: Milliseconds) -> Point {
   here = progress / swing_time
   var sum = point(0, 0)
   for hold in here - holds_averaged + 1..=here + holds_averaged {

@@ -12,8 +12,8 @@ import ./tracing { boxes }
 // Her place twice in each swing, and then as she settles, sways and is met.
 fn moments(course: Course) -> List<Position> {
   end = duration(course)
-  List.filled_by(end / 125 + 1, i => Position { progress: i * 125 })
-    + List.filled_by(20, i => Position { progress: end, rested: i * 200 })
+  List.filled_by(Int(end) / 125 + 1, i => Position { progress: Milliseconds(i * 125) })
+    + List.filled_by(20, i => Position { progress: end, rested: Milliseconds(i * 200) })
 }
 
 // The zoom buttons lie over the chart only when it's large enough to have the widest view.
@@ -77,7 +77,7 @@ test "the view glides, gaining or losing under 5 units a second from one frame t
   frame = Area.centred(point(0, 0), 50_000, 30_000)
   for progress in 16..duration(course) - 16 by 53 {
     [before, now, after] = [-16, 0, 16].map(
-      step => in_view(course, frame, progress + step, 356).at(0.5, 0.5)
+      step => in_view(course, frame, progress + Milliseconds(step), 356).at(0.5, 0.5)
     ) else panic("there are three")
     expect ((after - now) - (now - before)).length() / 0.016 < 5.0
   }

@@ -2,6 +2,7 @@ import random
 import ../rules/route { sample_chart, sample_message }
 import ../rules/journey { duration }
 import ../rules/pace { Pace }
+import ../rules/time_units { Milliseconds }
 import ../rules/trip { Trip }
 import ../rules/geometry { distance }
 import ./tracing { lines_of, rung_middles }
@@ -49,9 +50,9 @@ test "a drawn hand is on a drawn rung, through any edits, waits and moves" (seed
       1 => trip.write("{left} {right}")
       2 => trip.write("{left}{right}!")
       3 => trip.write(left + sample_message(u32(dice.below(1000))).text())
-      4 => trip.move_to(dice.below(duration(trip.course) + 1))
+      4 => trip.move_to(Milliseconds(dice.below(Int(duration(trip.course)) + 1)))
       5 => trip.finish()
-      else => trip.advance(u16(dice.below(700)), paces[dice.below(paces.size)])
+      else => trip.advance(Milliseconds(dice.below(700)), paces[dice.below(paces.size)])
     }
 
     expect_grip(trip)

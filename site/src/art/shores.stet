@@ -50,7 +50,7 @@ pub fn gates(crossing: Crossing) -> List<Sprite> {
   ]
 }
 
-// How long ago she arrived, which is 0 if she hasn't.
+// How many milliseconds ago she arrived, which is 0 if she hasn't.
 pub fn time_ashore(course: Course, position: Position) -> F64 {
   if position.stage(course) == :arrived { F64(position.rested) } else { 0.0 }
 }

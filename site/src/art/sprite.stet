@@ -3,12 +3,6 @@ import ../rules/geometry { Area, Point, point }
 
 pub const typeface = "Helvetica Neue, Helvetica, Arial, sans-serif"
 
-// A picture that takes a `phase` repeats after this many milliseconds, as that goes from 0 to 1.
-pub const loop_time = 6000
-
-// This is the moment of a loop that says the most, for when nothing may move.
-pub const still_time = 3800
-
 // The card is printed in these flat colours, and no others.
 pub table Ink | css: Literal {
   clear       | "none"

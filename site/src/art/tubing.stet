@@ -4,6 +4,7 @@ import ../rules/chart { Chart }
 import ../rules/course { Bar, Leg, rungs }
 import ../rules/geometry { Point, point }
 import ../rules/journey { part_crossed }
+import ../rules/time_units { Milliseconds }
 import ./sprite { Ink, Shape, Sprite, ellipse, flat, line, polyline }
 
 // How far the sea is below the foot of a letter. She clears it by the length of a sensible shoe.
@@ -37,7 +38,7 @@ pub fn hyphen(leg: Leg) -> Sprite? {
 }
 
 // The colour that she has left on a stroke of the letter that's at this index.
-pub fn paint(stroke: Bar, index: Int, progress: Int) -> Sprite {
+pub fn paint(stroke: Bar, index: Int, progress: Milliseconds) -> Sprite {
   whole = line(polyline(stroke.line.points), paints[index % paints.size], tube_width)
   Sprite { name: "paint", shapes: [Shape { ..whole, drawn: part_crossed(stroke, progress) }] }
 }

@@ -28,7 +28,7 @@ test "a hand stays on each rung in turn, for the whole of its swing" {
   (pace, swing) = each((Pace.usual, 500), (Pace.hurried, 125))
   for typed in ["hi", "I am bringing the good biscuits"] {
     course = across_atlantic(typed)
-    end = Schedule { course, pace }.running_time() / 500
+    end = Int(Schedule { course, pace }.running_time()) / 500
     text = markup(atlantic(), Message(typed), Names {}, pace: pace)
     hands = tracks(text, "hand", end)
     for i, rung in course.holds {

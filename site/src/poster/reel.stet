@@ -3,8 +3,9 @@ import ../art/demonstrations { Inset, close_up_scale, close_up_shift }
 import ../art/map
 import ../art/passenger { Manner }
 import ../art/shores
+import ../art/short_loop
 import ../art/signs
-import ../art/sprite { Sprite, loop_time, still_time }
+import ../art/sprite { Sprite }
 import ../art/tubing
 import ../art/whale
 import ../rules/chart { Chart }
@@ -12,13 +13,14 @@ import ../rules/course { Course }
 import ../rules/geometry { Area }
 import ../rules/journey { Position }
 import ../rules/pose { Pose }
-import ./schedule { Schedule, short_frame_times, short_loop_time }
+import ../rules/time_units { Microseconds }
+import ./schedule { Schedule, short_frame_times }
 import ./svg { element }
 
 pub fn ocean(chart: Chart, schedule: Schedule, frame: Area, missing: Int) -> Text {
   var markup = svg.still(map.sprites(chart, frame))
   if whale.home(chart, schedule.course, frame) is some(home) {
-    markup.add(short_loop(phase => whale.on_chart(home, frame, phase)))
+    markup.add(repeating(phase => whale.on_chart(home, frame, phase)))
   }
 
   markup
@@ -27,7 +29,7 @@ pub fn ocean(chart: Chart, schedule: Schedule, frame: Area, missing: Int) -> Tex
 }
 
 pub fn demonstration(inset: Inset, chart: Chart, schedule: Schedule) -> Text {
-  picture = short_loop(phase => demonstrations.sprites(inset, chart.crossing, phase))
+  picture = repeating(phase => demonstrations.sprites(inset, chart.crossing, phase))
   if inset != :close_up { return picture }
 
   picture + svg.sliding(
@@ -83,15 +85,19 @@ fn whole_journey(schedule: Schedule, draw: fn(Position) -> List<Sprite>) -> Text
   along_journey(schedule, schedule.frame_times(), draw)
 }
 
-fn along_journey(schedule: Schedule, times: [Int], draw: fn(Position) -> List<Sprite>) -> Text {
+fn along_journey(
+  schedule: Schedule,
+  times: [Microseconds],
+  draw: fn(Position) -> List<Sprite>,
+) -> Text {
   svg.looping(times, draw(schedule.still_position()), time => draw(schedule.position_at(time)))
 }
 
 // The whale and the demonstrations keep their speed, whatever her pace.
-fn short_loop(draw: fn(F64) -> List<Sprite>) -> Text {
+fn repeating(draw: fn(F64) -> List<Sprite>) -> Text {
   svg.looping(
     short_frame_times(),
-    draw(F64(still_time) / F64(loop_time)),
-    time => draw(F64(time) / F64(short_loop_time)),
+    draw(short_loop.phase_at(short_loop.still_time)),
+    time => draw(short_loop.phase_at(time.in_milliseconds())),
   )
 }

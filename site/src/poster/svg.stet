@@ -2,9 +2,7 @@
 // doesn't take data in an <animate>.
 import codec
 import ../art/sprite { Label, Shape, Sprite, coordinates, dash_offset, drawing_dashes, number }
-
-// A frame's time is in microseconds.
-pub const millisecond = 1000
+import ../rules/time_units { Microseconds }
 
 const special = ascii_set(`&<>"`)
 
@@ -22,7 +20,11 @@ pub fn still(sprites: [Sprite]) -> Text {
 
 // Draws a frame at each of these times, which run from 0 to the end of the loop, and glides between
 // them. Every frame needs the same parts. A viewer that can't animate shows `picture`.
-pub fn looping(times: [Int], picture: [Sprite], draw: fn(Int) -> List<Sprite>) -> Text {
+pub fn looping(
+  times: [Microseconds],
+  picture: [Sprite],
+  draw: fn(Microseconds) -> List<Sprite>,
+) -> Text {
   frames = times.map(time => draw(time))
   var markup = ""
   for i, sprite in picture {
@@ -33,12 +35,17 @@ pub fn looping(times: [Int], picture: [Sprite], draw: fn(Int) -> List<Sprite>) -
 }
 
 // Moves markup that's already written, in the same way.
-pub fn sliding(times: [Int], picture: Sprite, content: Str, place: fn(Int) -> Sprite) -> Text {
+pub fn sliding(
+  times: [Microseconds],
+  picture: Sprite,
+  content: Str,
+  place: fn(Microseconds) -> Sprite,
+) -> Text {
   Film { still: picture, frames: times.map(time => place(time)), times }.placed(content)
 }
 
 // One sprite, as it is at each moment.
-type Film { still: Sprite, frames: List<Sprite>, times: [Int] }
+type Film { still: Sprite, frames: List<Sprite>, times: [Microseconds] }
 
 fn Film.markup(self) -> Text {
   shapes = List.filled_by(@still.shapes.size, i => @shape(i))
@@ -119,7 +126,7 @@ fn label(words: Label) -> Text {
 }
 
 // The attributes that play these values at these times, or none if the value never changes.
-fn timing(times: [Int], values: [Text]) -> List<(Literal, Text)>? {
+fn timing(times: [Microseconds], values: [Text]) -> List<(Literal, Text)>? {
   if values.all(value => value == values[0]) { return none }
 
   // While a value holds still, only the first and last of its frames are needed.
@@ -130,7 +137,7 @@ fn timing(times: [Int], values: [Text]) -> List<(Literal, Text)>? {
   [
     ("values", needed.map(i => values[i]).join(";")),
     ("keyTimes", needed.map(i => number(F64(times[i]) / F64(times[last]), places: 6)).join(";")),
-    ("dur", "{times[last] / millisecond}ms"),
+    ("dur", "{times[last].in_milliseconds()}ms"),
     ("repeatCount", "indefinite"),
   ]
 }

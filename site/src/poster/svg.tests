@@ -11,8 +11,8 @@ fn dot(x: Int) -> List<Sprite> {
 }
 
 test "only what changes is animated, and a pause takes two frames" {
-  times = List.filled_by(5, i => i * 100 * millisecond)
-  markup = looping(times, dot(100), time => dot(min(time / millisecond, 100)))
+  times = List.filled_by(5, i => Microseconds(i * 100_000))
+  markup = looping(times, dot(100), time => dot(min(Int(time.in_milliseconds()), 100)))
 
   expect markup
     == `<g data-name="dot" opacity="1"><g transform="translate(100 5)">`

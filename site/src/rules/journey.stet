@@ -1,25 +1,26 @@
-// How far she has got, and which rungs have come up out of the sea. Times are in milliseconds.
+// How far she has got, and which rungs have come up out of the sea.
 import ./course { Bar, Course, hold_after }
 import ./pace { Pace, times_as_fast }
+import ./time_units { Milliseconds }
 
-pub const swing_time = 250
-pub const rise_time = 600
+pub const swing_time: Milliseconds = 250
+pub const rise_time: Milliseconds = 600
 
 // How long she takes to lower her free hand at the end of the bars, or to raise it again.
-pub const settle_time = 400
+pub const settle_time: Milliseconds = 400
 
 // Letters that are added together come up this far apart.
-const rise_stagger = 60
+const rise_stagger: Milliseconds = 60
 
 pub data Position {
-  progress: Int,    // How long she has been swinging, at her usual pace.
-  rested: Int = 0,  // How long she has been at the end of the bars.
+  progress: Milliseconds,    // How long she has been swinging, at her usual pace.
+  rested: Milliseconds = 0,  // How long she has been at the end of the bars.
 }
 
 // The hold that she's hanging from. Her other hand is on its way from the one before to the next.
 pub fn Position.hold(self) -> Int { @progress / swing_time }
 
-pub fn duration(course: Course) -> Int { (course.holds.size - 1) * swing_time }
+pub fn duration(course: Course) -> Milliseconds { (course.holds.size - 1) * swing_time }
 
 pub type Stage = waiting | swinging | dangling | arrived
 
@@ -42,7 +43,7 @@ pub fn Position.stage(self, course: Course) -> Stage {
 }
 
 // How much of a bar her leading hand has passed, from 0 to 1.
-pub fn part_crossed(bar: Bar, progress: Int) -> F64 {
+pub fn part_crossed(bar: Bar, progress: Milliseconds) -> F64 {
   time = progress - bar.first_hold * swing_time
   (swings, last) = (time / swing_time, bar.stops.size - 1)
   if time <= 0 { return 0.0 }
@@ -54,8 +55,8 @@ pub fn part_crossed(bar: Bar, progress: Int) -> F64 {
 
 pub type Journey {
   pub readonly position: Position,
-  pub readonly clock: Int,
-  pub readonly risen_at: List<Int>,  // When each of the course's holds is in place.
+  pub readonly clock: Milliseconds,
+  pub readonly risen_at: List<Milliseconds>,  // When each of the course's holds is in place.
 }
   // She's never beyond either end of the bars.
   claim 0 <= @position.progress <= (@risen_at.size - 1) * swing_time
@@ -113,7 +114,12 @@ pub fn Journey.rebuilt(self, before: Course, after: Course) -> Journey {
 
 // Where an edit leaves her: at the gate if she hadn't set out, or as far from her letter's end as
 // she was if that letter is kept, or else at the end of the last one that is.
-pub spec fn is_carried_over(was: Int, before: Course, now: Int, after: Course) -> Bool {
+pub spec fn is_carried_over(
+  was: Milliseconds,
+  before: Course,
+  now: Milliseconds,
+  after: Course,
+) -> Bool {
   kept = shared_letters(before, after)
   if was == 0 { return now == 0 }
   if was > time_to_cross(before, kept) { return now == time_to_cross(after, kept) }
@@ -127,7 +133,7 @@ pub spec fn is_carried_over(was: Int, before: Course, now: Int, after: Course) -
 }
 
 // Her progress once she has crossed this many letters.
-pub spec fn time_to_cross(course: Course, letters: Int) -> Int {
+pub spec fn time_to_cross(course: Course, letters: Int) -> Milliseconds {
   hold_after(course.legs, letters) * swing_time
 }
 
@@ -149,7 +155,7 @@ fn shared_letters(before: Course, after: Course) -> Size {
 
 // A link can change its length when the route bends, so her place is counted from her letter's end.
 // This also returns how many letters she has reached.
-fn carried_over(progress: Int, before: Course, after: Course) -> (Int, Size) {
+fn carried_over(progress: Milliseconds, before: Course, after: Course) -> (Milliseconds, Size) {
   require progress >= 0
 
   claim is_carried_over(progress, before, result.0, after)
@@ -160,7 +166,7 @@ fn carried_over(progress: Int, before: Course, after: Course) -> (Int, Size) {
   if progress == 0 { return (0, 0) }
 
   kept = shared_letters(before, after)
-  var start = 0
+  var start: Milliseconds = 0
   for i in 0..kept {
     invariant start == time_to_cross(after, i) and progress > time_to_cross(before, i)
 
@@ -174,7 +180,7 @@ fn carried_over(progress: Int, before: Course, after: Course) -> (Int, Size) {
 }
 
 // When each hold will be in place, given the times of the letters that have already begun to rise.
-fn timetable(course: Course, begun: [Int]) -> List<Int> {
+fn timetable(course: Course, begun: [Milliseconds]) -> List<Milliseconds> {
   claim result.size == course.holds.size and result[0] == 0
   claim if every time in begun { time <= 6000 } {
     every time in result { time <= 6000 }
@@ -186,7 +192,7 @@ fn timetable(course: Course, begun: [Int]) -> List<Int> {
     }
   }
 
-  var times: List<Int> = [0], leg = 0
+  var times: List<Milliseconds> = [0], leg = 0
   for hold in 1..course.holds.size {
     invariant times.size == hold and 0 <= leg and (leg == 0 or leg < course.legs.size)
     invariant every i in 0..leg { course.legs[i].last_hold < hold }
@@ -204,12 +210,12 @@ fn timetable(course: Course, begun: [Int]) -> List<Int> {
   times
 }
 
-fn rise_of(leg: Int, begun: [Int]) -> Int {
+fn rise_of(leg: Int, begun: [Milliseconds]) -> Milliseconds {
   begun.get(leg) else (rise_time + (leg - begun.size) * rise_stagger)
 }
 
 // Puts her as near to this progress as the rungs that are up allow.
-pub fn Journey.move_to(edit self, progress: Int) {
+pub fn Journey.move_to(edit self, progress: Milliseconds) {
   claim @risen_at == old @risen_at and @clock == old @clock
   claim @position.progress <= max(progress, 0)
   claim if progress >= old @position.progress { @position.progress >= old @position.progress }
@@ -223,7 +229,9 @@ pub fn Journey.move_to(edit self, progress: Int) {
 }
 
 // Lets time pass. With no pace the letters go on rising, but she keeps still.
-pub fn Journey.advance(edit self, elapsed: u16, pace: Pace?) {
+pub fn Journey.advance(edit self, elapsed: Milliseconds, pace: Pace?) {
+  require elapsed >= 0
+
   spec stride = elapsed * times_as_fast(pace)
   claim @risen_at == old @risen_at and @clock == old @clock + elapsed
   claim old @position.progress <= @position.progress <= old @position.progress + stride
@@ -237,7 +245,7 @@ pub fn Journey.advance(edit self, elapsed: u16, pace: Pace?) {
   }
 
   @clock += elapsed
-  step = Int(elapsed) * (pace?.speed else 0)
+  step = elapsed * (pace?.speed else 0)
   if @is_at_end() {
     @position.rested += min(step, elapsed)
   } else if @position.rested > 0 {
@@ -259,10 +267,10 @@ pub fn Journey.finish(edit self) {
 
 // How far out of the sea a hold is, from 0 to 1.
 pub fn Journey.height_of(self, hold: Int) -> F64 {
-  1.0 - F64((@risen_at[hold] - @clock).clamp(0, rise_time)) / F64(rise_time)
+  1.0 - F64(min(max(@risen_at[hold] - @clock, 0), rise_time)) / F64(rise_time)
 }
 
-fn Journey.end(self) -> Int { (@risen_at.size - 1) * swing_time }
+fn Journey.end(self) -> Milliseconds { (@risen_at.size - 1) * swing_time }
 
 fn Journey.is_at_end(self) -> Bool { @position.progress == @end() }
 

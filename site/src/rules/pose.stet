@@ -3,6 +3,7 @@
 import ./course { Course }
 import ./geometry { Point, distance, ease, pi, point, rotated }
 import ./journey { Position, duration, settle_time, swing_time }
+import ./time_units { Milliseconds }
 
 const arm_length = 58.0
 
@@ -84,7 +85,7 @@ fn trail(course: Course, position: Position) -> F64 {
 // One hand is on `held`, while the other has come `part` of the way from `last` to `next`.
 type Swing { last: Point, held: Point, next: Point, part: F64 }
 
-fn Swing.new(course: Course, progress: Int) -> Swing {
+fn Swing.new(course: Course, progress: Milliseconds) -> Swing {
   hold = progress / swing_time
   Swing {
     last: course.holds[max(hold - 1, 0)],

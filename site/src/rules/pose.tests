@@ -20,7 +20,7 @@ test "her arms never stretch, and nothing jumps" (seed: u32) {
     before = pose
   }
 
-  for rested in 0..2000 by 100 {
+  for rested in 0..Milliseconds(2000) by 100 {
     expect_in_one_piece(Pose(course, Position { progress: duration(course), rested }))
   }
 }

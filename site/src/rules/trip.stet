@@ -9,6 +9,7 @@ import ./journey {
 import ./message { Reading, read_typing, without_spaces }
 import ./pace { Pace, times_as_fast }
 import ./pose { Pose }
+import ./time_units { Milliseconds }
 
 pub type Trip {
   pub readonly chart: Chart,
@@ -61,7 +62,9 @@ pub fn Trip.start_again(edit self) {
   @journey = Journey(@course)
 }
 
-pub fn Trip.advance(edit self, elapsed: u16, pace: Pace?) {
+pub fn Trip.advance(edit self, elapsed: Milliseconds, pace: Pace?) {
+  require elapsed >= 0
+
   spec stride = elapsed * times_as_fast(pace)
   claim @has_bars_of(old self) and @journey.clock == old @journey.clock + elapsed
   claim if old @journey.position.progress < duration(@course) {
@@ -75,7 +78,7 @@ pub fn Trip.advance(edit self, elapsed: u16, pace: Pace?) {
   @journey.advance(elapsed, pace)
 }
 
-pub fn Trip.move_to(edit self, progress: Int) {
+pub fn Trip.move_to(edit self, progress: Milliseconds) {
   claim @has_bars_of(old self)
   claim if @journey.is_built() {
     @journey.position.progress == min(max(progress, 0), duration(@course))
