@@ -21,8 +21,7 @@ fn save_poster() {
 action copy_link() {
   skip if running
 
-  if not card.is_delivered { address.keep(card.crossing, card.typed, card.names) }
-  link = address.link()
+  link = address.link(card.writing)
   if await Clipboard.write(link) {
     toasts.show("Link copied. Please pass it to the far continent.", kind: :success)
   } else {

@@ -19,7 +19,7 @@ action cover(spot: Point) {
 }
 
 fn reply(click: PointerEvent) {
-  address.go_to_reply(card.crossing, card.names)
+  address.go_to_reply(card.writing)
 
   // A key press has no place on the screen.
   if click.click_count > 0 { cover(point(click.client_x, click.client_y)) }
