@@ -5,6 +5,7 @@ import ./card
 import ./controls { Controls }
 import ./delivered { Dedication, Print }
 import ./form { Form }
+import ./history  // This has only tasks, which start with the page.
 import ./insets { Insets }
 import ./ocean { Ocean }
 

@@ -1,12 +1,10 @@
-// What's on the card, and everything that follows from it.
-import router
+// The card that's open: what's written on it, her trip, and everything that follows from those.
 import ./address
 import ./art/map
-import ./art/short_loop
+import ./playback
 import ./rules/crossing { Crossing }
 import ./rules/journey { swing_time }
 import ./rules/names { Name, Names }
-import ./rules/pace { Pace }
 import ./rules/time_units { Milliseconds }
 import ./rules/trip { Trip }
 import ./rules/writing { Writing }
@@ -22,11 +20,17 @@ type Card {
 
 fn Card.new(written: Writing, is_delivered: Bool) -> Card {
   Card {
-    trip: Trip(written.crossing, written.typed),
+    trip: new_trip(written.crossing, written.typed),
     typed_sender: written.names.sender.text(),
     typed_recipient: written.names.recipient.text(),
     is_delivered,
   }
+}
+
+fn new_trip(crossing: Crossing, typed: Str) -> Trip {
+  var trip = Trip(crossing, typed)
+  if playback.shows_ending { trip.finish() }
+  trip
 }
 
 var shown = Card(address.writing(), address.is_delivered())
@@ -45,103 +49,33 @@ pub live course = @shown.trip.course
 pub live frame = map.framing(@chart, @course)
 pub live missing = @crossing.letters_missing(@reading.message.letters.size)
 
-// The whale and the demonstrations go round a short loop, whatever she's doing.
-var loop_clock: Milliseconds = 0
-pub live phase = short_loop.phase_at(@loop_clock)
-
 pub live position = @shown.trip.journey.position
 pub live hold = @position.hold()
 pub live heights = @shown.trip.heights()
 pub live stage = @shown.trip.stage()
 pub live pose = @shown.trip.pose()
 
-pub var is_paused = false
-pub var pace = Pace.usual
+pub fn open(written: Writing, is_delivered: Bool) { @shown = Card(written, is_delivered) }
 
-// Someone who has asked for less motion is shown how each journey ends, until they press Play.
-var shows_ending = false
+pub fn choose(chosen: Crossing) { @shown.trip = new_trip(chosen, @typed) }
 
 pub fn write(text: Str) {
   before = @course
   @shown.trip.write(text)
-  if @course != before { embark() }
+  if playback.shows_ending and @course != before { @shown.trip.finish() }
 }
 
 pub fn name_sender(text: Str) { @shown.typed_sender = text }
 
 pub fn name_recipient(text: Str) { @shown.typed_recipient = text }
 
-pub fn choose(chosen: Crossing) {
-  @shown.trip = Trip(chosen, @typed)
-  embark()
-}
-
-fn embark() {
-  if @shows_ending { @shown.trip.finish() }
-}
-
 pub fn start_again() {
-  if @is_paused { toggle_pause() }
+  playback.play()
   @shown.trip.start_again()
-  embark()
-}
-
-pub fn toggle_pause() {
-  @is_paused = not @is_paused
-  @shows_ending = false
-}
-
-pub fn toggle_hurry() {
-  @pace = if @pace == :usual { :hurried } else { :usual }
 }
 
 pub fn move_to(rung: Int) { @shown.trip.move_to(rung * swing_time) }
 
-// The router keeps within the browser's limit on how often an address may change.
-task keep_address {
-  run while not @is_delivered
-  restart on @writing
-
-  if @writing != address.writing() { address.keep(@writing) }
-}
-
-// Reply, Back and Forward go between a delivered card and the form, and each opens its card afresh.
-task open_card {
-  restart on address.is_delivered()
-
-  if @is_delivered != address.is_delivered() { change_card() }
-  @pace = :usual
-  @is_paused = prefers_reduced_motion()
-  @shows_ending = @is_paused
-  if @shows_ending { @loop_clock = short_loop.still_time }
-  embark()
-}
-
-// After fast typing, Back can leave the reply's address a few keys behind, so Forward uses this.
-var reply_as_left: Writing? = none
-
-fn change_card() {
-  var written = address.writing()
-  if not @is_delivered {
-    @reply_as_left = @writing
-  } else if router.arrival == :back_forward and @reply_as_left is some(left) {
-    written = left
-  }
-
-  @shown = Card(written, address.is_delivered())
-}
-
-pub fn prefers_reduced_motion() -> Bool { Window.matches_media("(prefers-reduced-motion: reduce)") }
-
-task keep_time {
-  var last_frame = await Window.next_frame()
-  loop {
-    now = await Window.next_frame()
-
-    // A hidden tab gets no frames, and she shouldn't leap ahead when it comes back.
-    elapsed = Milliseconds((now.round() - last_frame.round()).to_int_clamped(0, 250))
-    last_frame = now
-    @shown.trip.advance(elapsed, if @is_paused { none } else { @pace })
-    if not @is_paused { @loop_clock = (@loop_clock + elapsed) % short_loop.length }
-  }
+pub fn advance(elapsed: Milliseconds) {
+  @shown.trip.advance(elapsed, if playback.is_paused { none } else { playback.pace })
 }

@@ -4,13 +4,14 @@ import widgets/toasts
 import ./address
 import ./card
 import ./ocean
+import ./playback
 import ./poster/poster
 import ./reply { Reply }
 import ./rules/pace { Pace }
 
 fn save_poster() {
   // Nothing that its reader does may change a delivered card, and that includes its poster.
-  pace: Pace = if card.is_delivered { :usual } else { card.pace }
+  pace: Pace = if card.is_delivered { :usual } else { playback.pace }
   markup = poster.markup(card.crossing, card.reading.message, card.names, pace: pace)
   Files.download(Files.from_bytes(poster.file_name(card.crossing, pace), "image/svg+xml", markup))
 
@@ -38,15 +39,15 @@ pub view Controls() {
   <div class="controls">
     <button
       class="icon"
-      aria-label={if card.is_paused { "Play" } else { "Pause" }}
-      on.click={card.toggle_pause()}
+      aria-label={if playback.is_paused { "Play" } else { "Pause" }}
+      on.click={playback.toggle_pause()}
     >
-      <Icon name={if card.is_paused { icons.play } else { icons.pause }}/>
+      <Icon name={if playback.is_paused { icons.play } else { icons.pause }}/>
     </button>
     <button class="icon" aria-label="Start again" on.click={card.start_again()}>
       <Icon name={icons.rotate_ccw}/>
     </button>
-    <button aria-pressed={card.pace == :hurried} on.click={card.toggle_hurry()}>
+    <button aria-pressed={playback.pace == :hurried} on.click={playback.toggle_hurry()}>
       <Icon name={icons.fast_forward}/>"Hurry, calmly"
     </button>
     <button aria-pressed={ocean.is_following} on.click={ocean.toggle_following()}>

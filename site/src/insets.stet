@@ -3,6 +3,7 @@ import ./art/demonstrations { Inset, close_up_scale, close_up_shift, inset_area 
 import ./art/sprite { coordinates, view_box }
 import ./bars { Bars }
 import ./card
+import ./clock
 import ./picture { Sprites }
 
 const close_up_range = 330.0
@@ -21,7 +22,7 @@ pub view Insets() {
 
 view Demonstration(inset: Inset) {
   <svg class="picture" viewBox={view_box(inset_area)} aria-hidden="true">
-    <Sprites sprites={demonstrations.sprites(inset, card.crossing, card.phase)}/>
+    <Sprites sprites={demonstrations.sprites(inset, card.crossing, clock.phase)}/>
     if inset == :close_up { <CloseUp/> }
   </svg>
 }

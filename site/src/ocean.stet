@@ -8,7 +8,9 @@ import ./art/sprite { view_box }
 import ./art/whale
 import ./bars { Bars }
 import ./card
+import ./clock
 import ./picture { Sprites }
+import ./playback
 import ./rules/geometry { Area }
 
 const chart_frame = ".main-panel .zoomable-frame"
@@ -67,7 +69,7 @@ task choose_first_view {
 
   @is_following = false
   @zoom = Zoom()
-  if not card.is_delivered or card.prefers_reduced_motion() { return }
+  if not card.is_delivered or playback.prefers_reduced_motion() { return }
   await next_draw()
   @chart_pixels = (page.rect(chart_frame) else panic("the card has a chart")).width
   if following.has_small_letters(card.frame, @chart_pixels) { toggle_following() }
@@ -91,7 +93,7 @@ pub view Ocean() {
     >
       <Sprites sprites={map.sprites(card.chart, card.frame)}/>
       if @whale_home is some(home) {
-        <Sprites sprites={whale.on_chart(home, card.frame, card.phase)}/>
+        <Sprites sprites={whale.on_chart(home, card.frame, clock.phase)}/>
       }
       <Sprites sprites={signs.sprites(card.chart, card.frame, card.missing)}/>
       <Bars legs={List.filled_by(card.course.legs.size, i => i)}/>
