@@ -1,11 +1,14 @@
 import site
 import widgets/toasts
+
+// This has only tasks. It comes first, so that a card has changed before the chart's tasks look.
+import ./history
+
 import ./announcements
 import ./card
 import ./controls { Controls }
 import ./delivered { Dedication, Print }
 import ./form { Form }
-import ./history  // This has only tasks, which start with the page.
 import ./insets { Insets }
 import ./ocean { Ocean }
 
