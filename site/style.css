@@ -16,12 +16,24 @@
 html, body { background: var(--navy); }
 body { margin: 0; padding: 12px; }
 
-/* The card is as wide as it can be while all of it still fits in the window. */
+/* Each section has its rules for a wide window, and then those for narrower ones. The last section
+   has all that's different on a delivered card. */
+
+/* The card */
+
+/* The chart grows with the card's width, so the card is about as wide as the window's height has
+   room for. That's never under 1040 px, so in a low window the page scrolls. */
 .safety-card {
+  /* The margins, the heading, the form and the controls, as fitted to 1280 by 800 with a 16 px font. */
+  --height-around-chart: 251px;
+
+  /* The chart is 5 by 3, and has 3.2 of the panels' 4.2 parts. This is 5 / 3 * 4.2 / 3.2, rounded. */
+  --width-per-chart-height: 2.2;
+
   display: grid;
   grid-template-columns: minmax(0, 1fr);
   gap: 10px;
-  max-width: max(1040px, (100dvh - 251px) * 2.2);
+  max-width: max(1040px, (100dvh - var(--height-around-chart)) * var(--width-per-chart-height));
   margin: auto;
   padding: 0 16px 14px;
   overflow: hidden;
@@ -53,7 +65,17 @@ h1 {
 
 h1, h2, p { margin: 0; }
 
-/* The form */
+@media (max-width: 1040px) {
+  body { padding: 6px; }
+  .safety-card { padding-inline: 8px; }
+  .safety-card > header { margin-inline: -8px; padding-inline: 12px; }
+}
+
+@media (max-width: 520px) {
+  .safety-card > header { font-size: 0.8rem; }
+}
+
+/* The form and the announcements */
 
 /* The fields grow with the browser's font, and the message takes a row of its own when they leave
    it too little. */
@@ -88,35 +110,24 @@ h1, h2, p { margin: 0; }
 .announcements p { overflow-wrap: anywhere; }
 .apology, .cut-notice { color: #b8160e; }
 
-/* The delivered card */
-
-.safety-card.delivered { max-width: max(1040px, (100dvh - 270px) * 2.2); }
-.dedication { font-size: clamp(1.2rem, 4vw, 1.75rem); font-weight: 800; line-height: 1.15; }
-.print { font-size: clamp(0.95rem, 2vw, 1.3rem); font-weight: 800; line-height: 1.25; }
-.cut-notice { font-style: italic; font-weight: 700; }
-.dedication, .reserved { overflow-wrap: anywhere; }
-
-/* Names can be any width, so they scroll sooner than push the chart out of the window. The padding
-   is for accents. */
-.greeting {
-  display: grid;
-  gap: inherit;
-  max-height: 8.5rem;
-  margin-top: -6px;
-  padding-top: 6px;
-  overflow-y: auto;
+@media (max-width: 1040px) {
+  .form { display: grid; grid-template-columns: 1fr auto 1fr; }
+  .form .name + .name { grid-column: 3; }
+  .form .message { grid-column: 1 / -1; }
+  .form .message input { font-size: 1.3rem; letter-spacing: 0.04em; }
+  .announcements { min-height: 3em; align-content: center; font-size: 0.85rem; }
 }
 
-/* An unseen copy of the last words lies under the present ones. */
-.reserved { display: grid; }
-.reserved::before { content: attr(data-room); visibility: hidden; }
-.reserved::before, .reserved > p { grid-area: 1 / 1; }
+@media (max-width: 520px) {
+  .form { gap: 6px; }
+  .form select { padding-inline: 6px 24px; font-weight: 400; }
+  .form .swap { width: 36px; }
+}
 
 /* The pictures */
 
 .panels { display: grid; grid-template-columns: minmax(0, 3.2fr) minmax(0, 1fr); gap: 10px; }
 .chart-and-print { display: contents; }
-.panels .print { grid-area: 2 / 1 / auto / -1; }
 .main-panel, .insets li { overflow: hidden; border: var(--rule); border-radius: 12px; background: white; }
 
 /* The chart's own ring is hidden under the picture. */
@@ -164,6 +175,26 @@ h1, h2, p { margin: 0; }
   text-align: center;
 }
 
+@media (max-width: 1040px) {
+  .panels { grid-template-columns: minmax(0, 1fr); }
+  .insets { grid-template-columns: repeat(3, 1fr); gap: 6px; }
+}
+
+/* On a small chart, the zoom buttons could cover her arrival, so they get a strip below it. A layout
+   asks for that by naming the panel `small-chart`, and its width then makes no difference. */
+@container small-chart (width >= 0) {
+  .main-panel .zoomable .zoomable-buttons {
+    position: static;
+    justify-content: end;
+    padding: 4px;
+    border-top: 2px solid var(--navy);
+  }
+}
+
+@media (max-width: 45em) {
+  .main-panel { container: small-chart / inline-size; }
+}
+
 /* The controls */
 
 .controls { display: flex; flex-wrap: wrap; gap: 8px; align-items: center; }
@@ -174,81 +205,93 @@ h1, h2, p { margin: 0; }
 .controls .reply { min-width: 10rem; font-size: 1.15rem; }
 .controls [aria-pressed="true"] { background: var(--navy); color: white; }
 
+/* This unseen square takes the second click of a double click on Reply, as reply.stet explains. It's
+   centred on the first click, and is large enough for a hand that drifts. */
 .second-click { position: fixed; z-index: 10; width: 80px; height: 80px; translate: -50% -50%; }
 
 /* In its usual corner, a toast would cover the buttons. */
 .toasts { --toasts-inset: 1rem 1rem auto auto; overflow-wrap: anywhere; }
 
-@media (max-width: 1040px) {
-  body { padding: 6px; }
-  .safety-card { padding-inline: 8px; }
-  .safety-card > header { margin-inline: -8px; padding-inline: 12px; }
-  .form { display: grid; grid-template-columns: 1fr auto 1fr; }
-  .announcements { min-height: 3em; align-content: center; font-size: 0.85rem; }
-  .form .name + .name { grid-column: 3; }
-  .form .message { grid-column: 1 / -1; }
-  .form .message input { font-size: 1.3rem; letter-spacing: 0.04em; }
-  .greeting { max-height: 12rem; }
-  .panels { grid-template-columns: minmax(0, 1fr); }
-  .insets { grid-template-columns: repeat(3, 1fr); gap: 6px; }
-
-  /* The insets go last, so that the controls show without scrolling. */
-  .delivered .panels { display: contents; }
-  .delivered .print { grid-area: auto; }
-  .delivered .insets { order: 1; }
-}
-
-/* On a small chart, the zoom buttons could cover her arrival. */
-@media (max-width: 45em) {
-  .main-panel .zoomable .zoomable-buttons {
-    position: static;
-    justify-content: end;
-    padding: 4px;
-    border-top: 2px solid var(--navy);
-  }
-}
-
 @media (max-width: 520px) {
-  .safety-card.delivered { gap: 6px; }
-  .safety-card > header { font-size: 0.8rem; }
-  .form { gap: 6px; }
-  .form select { padding-inline: 6px 24px; font-weight: 400; }
-  .form .swap { width: 36px; }
   .controls { gap: 6px; }
   .controls [aria-pressed] { flex: auto; padding-inline: 4px; }
   .controls input { flex-basis: 90%; }
-  .controls input ~ button { flex: 1 1 40%; }
+
+  /* These are Copy link, Save poster and Reply. */
+  .controls .sending { flex: 1 1 40%; }
 }
 
-/* Where a delivered chart wouldn't fit under the words, it stays in view beside them. */
+/* The delivered card: its words */
+
+.dedication { font-size: clamp(1.2rem, 4vw, 1.75rem); font-weight: 800; line-height: 1.15; }
+.print { font-size: clamp(0.95rem, 2vw, 1.3rem); font-weight: 800; line-height: 1.25; }
+.cut-notice { font-style: italic; font-weight: 700; }
+.dedication, .reserved { overflow-wrap: anywhere; }
+
+/* Names can be any width, so they scroll sooner than push the chart out of the window. The padding
+   is for accents. */
+.greeting {
+  display: grid;
+  gap: inherit;
+  max-height: 8.5rem;
+  margin-top: -6px;
+  padding-top: 6px;
+  overflow-y: auto;
+}
+
+/* An unseen copy of the last words lies under the present ones. */
+.reserved { display: grid; }
+.reserved::before { content: attr(data-room); visibility: hidden; }
+.reserved::before, .reserved > p { grid-area: 1 / 1; }
+
+/* The delivered card: its layout
+   - In a large window it's laid out as the form is, with the print under the chart and the insets.
+   - In a smaller one that's upright, everything is in one column.
+   - In a smaller one that's wider than it's tall, the chart and the print stay on the left. */
+
+.safety-card.delivered {
+  /* The greeting and the print stand in for the form. */
+  --height-around-chart: 270px;
+}
+
+@media (width > 1040px) and (height >= 700px) {
+  .print { grid-area: 2 / 1 / auto / -1; }
+}
+
+/* In both smaller layouts, the panels take their places in the card's own grid. The insets go last,
+   so that the controls show without scrolling. */
+@media (width <= 1040px) or (height < 700px) {
+  .delivered .panels { display: contents; }
+  .delivered .insets { order: 1; gap: 6px; }
+}
+
+/* One column */
+@media (orientation: portrait) and (width <= 1040px) {
+  .greeting { max-height: 12rem; }
+}
+
+@media (orientation: portrait) and (width <= 520px) {
+  .safety-card.delivered { gap: 6px; }
+}
+
+/* The chart on the left, where it stays in view while the rest scrolls beside it */
 @media (orientation: landscape) and ((width <= 1040px) or (height < 700px)) {
   body:has(.delivered) { padding: 6px; }
 
   .safety-card.delivered {
-    /* This leaves room below for the zoom buttons and the longest print. */
-    --chart-width: calc((100dvh - 72px - 5rem) * 5 / 3);
-    grid-template-columns: minmax(0, var(--chart-width)) minmax(clamp(270px, 33%, 400px), 1fr);
+    /* The margins and the zoom buttons take 72 px, and the longest print takes up to 5rem. */
+    --chart-height: calc(100dvh - 72px - 5rem);
+    --chart-width: calc(var(--chart-height) * 5 / 3);
+
+    /* The words and the controls get a third of the card, or more if the chart leaves it. */
+    --least-side-width: clamp(270px, 33%, 400px);
+
+    grid-template-columns: minmax(0, var(--chart-width)) minmax(var(--least-side-width), 1fr);
     grid-template-rows: auto auto auto 1fr;
     gap: 6px 10px;
     max-width: calc(var(--chart-width) + 30rem);
     padding: 0 8px 8px;
     overflow: clip;
-  }
-
-  .delivered > header { margin-inline: 0 -8px; padding: 6px 12px; border-bottom-left-radius: 12px; }
-  .delivered h1 { font-size: clamp(1rem, 2.2vw, 1.6rem); }
-  .delivered .greeting { max-height: max(4rem, 100dvh - 200px); }
-  .delivered .dedication { font-size: clamp(1rem, 5dvh, 1.75rem); }
-  .delivered .announcements { min-height: 0; line-height: 1.3; }
-  .delivered .print { grid-area: auto; font-size: clamp(0.85rem, 2.8dvh, 1.3rem); }
-  .delivered .panels { display: contents; }
-
-  /* The insets share a row if it's 340 px wide, and otherwise have one each. */
-  .delivered .insets {
-    order: 1;
-    grid-template-columns: repeat(auto-fit, minmax(clamp(30%, (340px - 100%) * 999, 100%), 1fr));
-    gap: 6px;
-    align-content: start;
   }
 
   .delivered .chart-and-print {
@@ -261,16 +304,28 @@ h1, h2, p { margin: 0; }
     padding-top: 6px;
   }
 
-  .delivered .main-panel .zoomable .zoomable-buttons {
-    position: static;
-    justify-content: end;
-    padding: 4px;
-    border-top: 2px solid var(--navy);
-  }
+  .delivered .main-panel { container: small-chart / inline-size; }
+  .print { font-size: clamp(0.85rem, 2.8dvh, 1.3rem); }
 
-  /* The controls take three rows at most, which the greeting leaves room for. */
+  .delivered > header { margin-inline: 0 -8px; padding: 6px 12px; border-bottom-left-radius: 12px; }
+  .delivered h1 { font-size: clamp(1rem, 2.2vw, 1.6rem); }
+  .dedication { font-size: clamp(1rem, 5dvh, 1.75rem); }
+  .delivered .announcements { min-height: 0; line-height: 1.3; }
+
+  /* The controls take three rows at most. The greeting leaves 200 px for those and the heading. */
+  .greeting { max-height: max(4rem, 100dvh - 200px); }
   .delivered .controls { gap: 4px; }
   .delivered .controls button:not(.icon) { flex: auto; min-width: 0; padding: 0 6px; font-size: 0.9rem; }
   .delivered .controls input { flex-basis: 35%; }
-  .delivered .controls input ~ button svg { display: none; }
+  .delivered .controls .sending svg { display: none; }
+
+  /* The insets share a row if it's 340 px wide, and otherwise have one each. The shortfall is
+     multiplied so that even a pixel of it takes an inset's least width to 100%. With none, that
+     width is 30%, and three fit. */
+  .delivered .insets {
+    --shortfall: calc(340px - 100%);
+    --least-inset-width: clamp(30%, var(--shortfall) * 999, 100%);
+    grid-template-columns: repeat(auto-fit, minmax(var(--least-inset-width), 1fr));
+    align-content: start;
+  }
 }

@@ -61,8 +61,8 @@ pub view Controls() {
       value={card.hold}
       on.input={card.move_to(value)}
     />
-    <button on.click={copy_link()}><Icon name={icons.link}/>"Copy link"</button>
-    <button class.primary={not card.is_delivered} on.click={save_poster()}>
+    <button class="sending" on.click={copy_link()}><Icon name={icons.link}/>"Copy link"</button>
+    <button class="sending" class.primary={not card.is_delivered} on.click={save_poster()}>
       <Icon name={icons.download}/>"Save poster"
     </button>
     <Reply/>

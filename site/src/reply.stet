@@ -27,7 +27,9 @@ fn reply(click: PointerEvent) {
 
 pub view Reply() {
   if card.is_delivered {
-    <button class="primary reply" on.click={reply(event)}><Icon name={icons.reply}/>"Reply"</button>
+    <button class="primary sending reply" on.click={reply(event)}>
+      <Icon name={icons.reply}/>"Reply"
+    </button>
   } else if card.typed.is_empty() and @covered is some(spot) {
     // A press would otherwise take the keyboard from the message box.
     <div
