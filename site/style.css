@@ -5,6 +5,7 @@
 :root {
   --navy: #14294b;
   --red: #e5281e;
+  --dark-red: #b8160e;
   --paper: #fbf7ec;
   --rule: 3px solid var(--navy);
   --focus-outline: 2px solid var(--red);
@@ -16,16 +17,19 @@
 html, body { background: var(--navy); }
 body { margin: 0; padding: 12px; }
 
-/* Each section has its rules for a wide window, and then those for narrower ones. The last section
-   has all that's different on a delivered card. */
+/* Each section has its rules for a wide window, and then those for narrower ones. The last two
+   have all that's different on a delivered card. */
 
 /* The card */
 
 /* The chart grows with the card's width, so the card is about as wide as the window's height has
    room for. That's never under 1040 px, so in a low window the page scrolls. */
 .safety-card {
-  /* The margins, the heading, the form and the controls, as fitted to 1280 by 800 with a 16 px font. */
-  --height-around-chart: 251px;
+  /* The height of the margins, the heading, the controls, and the form or else the greeting and the
+     print. Both were fitted by hand at 1280 by 800, with a 16 px font. They're two properties, since
+     changing one at Reply or Back would restyle every part of the chart. */
+  --rest-of-form: 251px;
+  --rest-of-delivered: 270px;
 
   /* The chart is 5 by 3, and has 3.2 of the panels' 4.2 parts. This is 5 / 3 * 4.2 / 3.2, rounded. */
   --width-per-chart-height: 2.2;
@@ -33,7 +37,7 @@ body { margin: 0; padding: 12px; }
   display: grid;
   grid-template-columns: minmax(0, 1fr);
   gap: 10px;
-  max-width: max(1040px, (100dvh - var(--height-around-chart)) * var(--width-per-chart-height));
+  max-width: max(1040px, (100dvh - var(--rest-of-form)) * var(--width-per-chart-height));
   margin: auto;
   padding: 0 16px 14px;
   overflow: hidden;
@@ -108,7 +112,7 @@ h1, h2, p { margin: 0; }
 
 .announcements { display: flex; flex-wrap: wrap; gap: 0 1em; font-size: 1rem; font-weight: 700; }
 .announcements p { overflow-wrap: anywhere; }
-.apology, .cut-notice { color: #b8160e; }
+.apology { color: var(--dark-red); }
 
 @media (max-width: 1040px) {
   .form { display: grid; grid-template-columns: 1fr auto 1fr; }
@@ -180,19 +184,17 @@ h1, h2, p { margin: 0; }
   .insets { grid-template-columns: repeat(3, 1fr); gap: 6px; }
 }
 
-/* On a small chart, the zoom buttons could cover her arrival, so they get a strip below it. A layout
-   asks for that by naming the panel `small-chart`, and its width then makes no difference. */
-@container small-chart (width >= 0) {
-  .main-panel .zoomable .zoomable-buttons {
-    position: static;
-    justify-content: end;
-    padding: 4px;
-    border-top: 2px solid var(--navy);
-  }
+/* On a small chart, the zoom buttons could cover her arrival. A layout then takes them off it, and
+   sets --has-strip to 1 for the ruled strip that they stand in. */
+.main-panel .zoomable .zoomable-buttons {
+  --has-strip: 0;
+  justify-content: end;
+  padding: calc(4px * var(--has-strip));
+  border-top: calc(2px * var(--has-strip)) solid var(--navy);
 }
 
 @media (max-width: 45em) {
-  .main-panel { container: small-chart / inline-size; }
+  .main-panel .zoomable .zoomable-buttons { position: static; --has-strip: 1; }
 }
 
 /* The controls */
@@ -225,7 +227,7 @@ h1, h2, p { margin: 0; }
 
 .dedication { font-size: clamp(1.2rem, 4vw, 1.75rem); font-weight: 800; line-height: 1.15; }
 .print { font-size: clamp(0.95rem, 2vw, 1.3rem); font-weight: 800; line-height: 1.25; }
-.cut-notice { font-style: italic; font-weight: 700; }
+.cut-notice { color: var(--dark-red); font-style: italic; font-weight: 700; }
 .dedication, .reserved { overflow-wrap: anywhere; }
 
 /* Names can be any width, so they scroll sooner than push the chart out of the window. The padding
@@ -250,8 +252,7 @@ h1, h2, p { margin: 0; }
    - In a smaller one that's wider than it's tall, the chart and the print stay on the left. */
 
 .safety-card.delivered {
-  /* The greeting and the print stand in for the form. */
-  --height-around-chart: 270px;
+  max-width: max(1040px, (100dvh - var(--rest-of-delivered)) * var(--width-per-chart-height));
 }
 
 @media (width > 1040px) and (height >= 700px) {
@@ -283,7 +284,7 @@ h1, h2, p { margin: 0; }
     --chart-height: calc(100dvh - 72px - 5rem);
     --chart-width: calc(var(--chart-height) * 5 / 3);
 
-    /* The words and the controls get a third of the card, or more if the chart leaves it. */
+    /* The words and the controls get about a third of the card, or more if the chart leaves it. */
     --least-side-width: clamp(270px, 33%, 400px);
 
     grid-template-columns: minmax(0, var(--chart-width)) minmax(var(--least-side-width), 1fr);
@@ -304,7 +305,7 @@ h1, h2, p { margin: 0; }
     padding-top: 6px;
   }
 
-  .delivered .main-panel { container: small-chart / inline-size; }
+  .delivered .main-panel .zoomable .zoomable-buttons { position: static; --has-strip: 1; }
   .print { font-size: clamp(0.85rem, 2.8dvh, 1.3rem); }
 
   .delivered > header { margin-inline: 0 -8px; padding: 6px 12px; border-bottom-left-radius: 12px; }
